@@ -185,7 +185,27 @@ fn Survey.follow_leads(self, cell: Size) -> List<Size> {
   [cell] + @follow_leads(@leads[cell].next)
 }
 
-pub proof fn no_path_is_cheaper(survey: Survey, path: [Size], from: Size) {
+pub proof fn Survey.costs_are_least(self) {
+  claim every from in 0..@resistances.size {
+    every path: List<Size> {
+      if is_path(@resistances.size, path, from, @target) {
+        @cost_from(from) <= cost_of(@resistances, path)
+      }
+    }
+  }
+
+  prove every path: List<Size> {
+    if path.first() is some(from) and is_path(@resistances.size, path, from, @target) {
+      @cost_from(from) <= cost_of(@resistances, path)
+    }
+  } by {
+    if path.first() is some(from) and is_path(@resistances.size, path, from, @target) {
+      no_path_is_cheaper(self, path, from)
+    }
+  }
+}
+
+proof fn no_path_is_cheaper(survey: Survey, path: [Size], from: Size) {
   require is_path(survey.resistances.size, path, from, survey.target)
   claim survey.cost_from(from) <= cost_of(survey.resistances, path)
   claim if survey.cost_from(from) == cost_of(survey.resistances, path) {
