@@ -1,0 +1,36 @@
+import ./chart { read_gusts, read_plume }
+
+const two_apart = read_plume("""
+  +1  .  .  .  .  .  .  .  .
+     .  . -1  .  .  .  .  .  .
+  """)
+
+test "a game has a score once it's clear, and takes no more gusts" {
+  expect play(two_apart, read_gusts("2L")).score() is none
+  expect play(two_apart, read_gusts("2L 1R 1R 1R")).score() == Score { gusts: 2, finale: 1 }
+}
+
+test "a medal is earned by matching par" {
+  par = Score { gusts: 3, finale: 5 }
+  expect Medal.all.all(medal => par.earns(medal, par))
+  expect Medal.all.map(medal => Score { gusts: 4, finale: 6 }.earns(medal, par))
+    == [true, false, true]
+  expect Medal.all.map(medal => Score { gusts: 3, finale: 4 }.earns(medal, par))
+    == [true, true, false]
+}
+
+test "pockets in one layer are stranded, unless wrapping round would bring them together" {
+  expect is_stranded(read_plume("+1 . . . . . . -1 ."))
+  expect not is_stranded(read_plume("+1 . . . . . . . -1"))
+}
+
+test "weak pockets two layers apart are stranded, unless something is hot" {
+  var far = read_plume("""
+    +1  .  .  .  .  .  .  .  .
+       .  .  .  .  .  .  .  .  .
+    -1  .  .  .  .  .  .  .  .
+    """)
+  expect is_stranded(far)
+  far.heat[12] = 1
+  expect not is_stranded(far)
+}
