@@ -1,0 +1,15 @@
+import ./lightning { next_flash }
+import ./solver { solve }
+
+test "every level starts calm, with its charges in balance" {
+  start = each(levels).puzzle().plume
+  expect next_flash(start) is none
+  expect start.charges.sum() == 0
+}
+
+test "no level can be cleared in fewer gusts than par, or at par with a longer finale" {
+  set_time_limit(120s)
+  puzzle = each(levels).puzzle()
+  par = puzzle.solution.score()
+  expect solve(puzzle.plume, par.gusts).map(best => best.score()) == par
+}
