@@ -1,0 +1,47 @@
+// Where the plume and the volcano go, in a window of any size.
+import ../rules/grid { columns, indent_of, layer_of }
+import ./geometry { Point }
+
+// The distance between two layers of a honeycomb, in cell widths.
+const layer_spacing = 0.866
+
+// `pitch` is the width of a cell, `origin` is the middle of the first, and `crater` is the middle
+// of the volcano's rim.
+pub data Layout { width: F64, height: F64, layers: Size, pitch: F64, origin: Point, crater: Point }
+
+pub fn Layout.new(window_width: Int, window_height: Int, layers: Size) -> Layout {
+  // A window that's smaller than this scrolls.
+  width = F64(max(window_width, 300))
+  height = F64(max(window_height, 520))
+
+  // The title and the figures are above the plume, and the words and buttons are on the mountain.
+  top = if width < 700.0 { 124.0 } else { 84.0 }
+  crater = Point { x: width / 2.0, y: height - max(160.0, 0.24 * height) }
+  room = crater.y - 0.07 * height - top
+  span = layer_spacing * F64(layers - 1)
+
+  // Each side has room for an arrow.
+  pitch = min(min(width / (F64(columns) + 1.9), room / (span + 1.2)), 0.115 * height)
+  origin = Point {
+    x: (width - (F64(columns) - 0.5) * pitch) / 2.0,
+    y: top + (room - span * pitch) / 2.0,
+  }
+
+  Layout { width, height, layers, pitch, origin, crater }
+}
+
+pub fn Layout.layer_height(self) -> F64 { layer_spacing * @pitch }
+pub fn Layout.layer_y(self, layer: Int) -> F64 { @origin.y + F64(layer) * @layer_height() }
+
+pub fn Layout.center_of(self, cell: Int) -> Point {
+  Point { x: @origin.x + F64(indent_of(cell)) * @pitch / 2.0, y: @layer_y(layer_of(cell)) }
+}
+
+test "the tallest plume fits between the window's edges, above the crater" {
+  layout = Layout(each(320, 390, 844, 1280, 2560), each(390, 640, 800, 1440), 6)
+  for cell in 0..54 {
+    center = layout.center_of(cell)
+    expect layout.pitch < center.x < layout.width - layout.pitch
+    expect 84.0 < center.y - layout.pitch / 2.0 and center.y + layout.pitch < layout.crater.y
+  }
+}
