@@ -18,3 +18,110 @@ canvas {
   display: block;
   max-width: none;
 }
+
+/* The words and figures lie over the canvas, and let the pointer through to it. */
+main > header,
+main > footer {
+  position: absolute;
+  inset-inline: 0;
+  display: flex;
+  pointer-events: none;
+}
+
+main > header {
+  top: 0;
+  justify-content: space-between;
+  padding: 18px 28px;
+}
+
+main > footer {
+  bottom: 0;
+  flex-direction: column;
+  align-items: center;
+  gap: 8px;
+  padding: 0 12px 12px;
+}
+
+main > footer > * { pointer-events: auto }
+
+h1,
+.figures dt {
+  margin: 0;
+  color: #d9c8e6;
+  font: 600 11px/1.6 var(--font-sans);
+  letter-spacing: 0.16em;
+  text-transform: uppercase;
+}
+
+.figures {
+  display: flex;
+  gap: 28px;
+  margin: 0;
+}
+
+.figures dd {
+  margin: 0;
+  color: white;
+  font: 600 26px/1.2 var(--font-sans);
+  font-variant-numeric: tabular-nums;
+  white-space: nowrap;
+}
+
+.figures small {
+  color: #d9c8e6;
+  font-size: 13px;
+  font-weight: 400;
+}
+
+/* An arrow's font size is the width of a cell. */
+.arrow {
+  position: absolute;
+  display: grid;
+  place-items: center;
+  width: 0.64em;
+  height: 0.8em;
+  min-height: 0;
+  padding: 0;
+  border-radius: 0.2em;
+  color: #b3a3d4;
+  translate: -50% -50%;
+  touch-action: manipulation;
+  transition: color 150ms, opacity 400ms;
+}
+
+.arrow svg {
+  width: max(0.34em, 18px);
+  height: max(0.34em, 18px);
+}
+
+.arrow:hover { color: white; background: rgb(255 255 255 / 0.08) }
+.arrow:disabled { opacity: 0; pointer-events: none }
+
+.toolbar {
+  display: flex;
+  gap: 4px;
+}
+
+@media (max-width: 699px) {
+  main > header {
+    flex-direction: column;
+    align-items: center;
+    gap: 8px;
+    padding: 12px;
+    text-align: center;
+  }
+
+  .figures dd { font-size: 20px }
+
+  .toolbar { gap: 0 }
+
+  .toolbar button {
+    flex-direction: column;
+    gap: 3px;
+    height: auto;
+    padding: 6px 2vw;
+    font-size: 11px;
+  }
+
+  .toolbar svg { width: 18px; height: 18px }
+}

@@ -1,11 +1,37 @@
-import test_tabs { css, open_tab, wait }
-import ./picture/layout { Layout }
+import test_tabs { wait }
+import ./helpers { drawn_plume, figures, open_game }
 
-test "the first plume's pockets are drawn where they hang" with test_tabs {
-  tab = open_tab("/")
-  tab.resize(1280, 800)
-  wait(100ms)
-  positive = Layout(1280, 800, 4).center_of(2)
-  color = tab.color_at(css("canvas"), positive.x, positive.y - 20.0)
-  expect color.r > 240 and color.b < 160
+with test_tabs
+
+const stromboli: List<Text> = ["#.+.##..#", ".#...##..", ".###...-.", "..###..##"]
+
+test "a gust moves one layer of the picture, and wraps it round" {
+  tab = open_game()
+  expect drawn_plume(tab) == stromboli
+  tab.click("Blow layer 4 right")
+  wait(1s)
+  expect drawn_plume(tab) == ["#.+.##..#", ".#...##..", ".###...-.", "#..###..#"]
+  expect figures(tab) == ["1 par 1", "±3"]
+}
+
+test "Undo in the middle of a flash brings the charge back" {
+  tab = open_game()
+  expect tab.is_disabled("Undo") and tab.is_disabled("Restart")
+  tab.click("Blow layer 1 right")
+  wait(700ms)
+  expect figures(tab) == ["1 par 1", "±0"]
+  tab.click("Undo")
+  wait(1s)
+  expect figures(tab) == ["0 par 1", "±3"]
+  expect drawn_plume(tab) == stromboli
+}
+
+test "quick gusts all count, and a restart can be undone" {
+  tab = open_game()
+  for _ in 0..3 { tab.click("Blow layer 2 left") }
+  tab.click("Restart")
+  expect drawn_plume(tab) == stromboli
+  tab.click("Undo")
+  expect figures(tab) == ["3 par 1", "±3"]
+  expect drawn_plume(tab)[1] == "..##...#."
 }

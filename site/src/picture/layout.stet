@@ -1,5 +1,6 @@
 // Where the plume and the volcano go, in a window of any size.
 import ../rules/grid { columns, indent_of, layer_of }
+import ../rules/plume { Gust }
 import ./geometry { Point }
 
 // The distance between two layers of a honeycomb, in cell widths.
@@ -35,6 +36,12 @@ pub fn Layout.layer_y(self, layer: Int) -> F64 { @origin.y + F64(layer) * @layer
 
 pub fn Layout.center_of(self, cell: Int) -> Point {
   Point { x: @origin.x + F64(indent_of(cell)) * @pitch / 2.0, y: @layer_y(layer_of(cell)) }
+}
+
+// The middle of a gust's button, which is at the end of the layer that it blows toward.
+pub fn Layout.arrow_for(self, gust: Gust) -> Point {
+  middle = @center_of(gust.layer * columns + columns / 2)
+  middle + Point { x: F64(gust.wind.step) * (F64(columns) / 2.0 + 0.36) * @pitch }
 }
 
 test "the tallest plume fits between the window's edges, above the crater" {

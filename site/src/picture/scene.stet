@@ -1,36 +1,43 @@
 // Puts one frame together, from the back to the front.
 import browser
+import ../rules/game { Game }
+import ../rules/grid { column_of, columns, layer_of }
 import ../rules/plume { Plume }
 import ./cells
 import ./clouds
 import ./eruption
+import ./geometry { Point, ease_out }
 import ./landscape
 import ./layout { Layout }
 import ./paint { Pen, prepaint, stamp }
+import ./replay
 
-const cloud_varieties = 7
+const cloud_varieties = 11
 
 // A cloud's sprite is wider than its cell, so that neighbors merge into a bank.
 const cloud_size = 1.56
 
-// All that a frame shows. `seconds` drives the smoke and the sparks.
-pub data Scene { layout: Layout, plume: Plume, seconds: F64 }
+// All that a frame shows.
+pub data Scene {
+  layout: Layout,
+  game: read Game,
+  // The plume as far as the replay has got.
+  plume: read Plume,
+  // Seconds since the last gust.
+  elapsed: F64,
+  // The clock for the smoke and the sparks.
+  seconds: F64,
+}
 
 // The parts that are slow to paint, and that change only with the layout.
 pub type Scenery { night: HTMLCanvasElement, clouds: List<HTMLCanvasElement> }
 
 pub fn Scenery.new(layout: Layout, sharpness: F64) -> Scenery {
+  (width, height) = (layout.width, layout.height)
+  cloud_pixels = cloud_size * layout.pitch * sharpness
   Scenery {
-    night: prepaint(
-      layout.width,
-      layout.height,
-      sharpness,
-      pen => landscape.draw_night(pen, layout),
-    ),
-    clouds: List.filled_by(
-      cloud_varieties,
-      variety => clouds.thick_cloud(variety, cloud_size * layout.pitch * sharpness),
-    ),
+    night: prepaint(width, height, sharpness, pen => landscape.draw_night(pen, layout)),
+    clouds: List.filled_by(cloud_varieties, variety => clouds.thick_cloud(variety, cloud_pixels)),
   }
 }
 
@@ -43,28 +50,53 @@ pub fn Scene.draw(self, pen: Pen, scenery: Scenery) {
 }
 
 fn Scene.draw_ash(self, pen: Pen, scenery: Scenery) {
-  for cell, ash in @plume.ash {
-    if ash == :thin {
-      cells.draw_thin_ash(pen, @layout.center_of(cell), @layout.pitch)
-    }
+  for cell in 0..@plume.cell_count() {
+    @draw_in_wind(pen, cell, center => cells.draw_thin_ash(pen, center, @layout.pitch))
   }
 
   for cell, ash in reverse @plume.ash {
-    if ash == :thick {
-      stamp(
-        pen,
-        scenery.clouds[cell % cloud_varieties],
-        @layout.center_of(cell),
-        cloud_size * @layout.pitch,
-      )
-    }
+    if ash == :thin { continue }
+    variety = @first_cell_of(cell) % cloud_varieties
+    size = cloud_size * @layout.pitch * (1.0 + 0.025 * (0.7 * @seconds + F64(variety)).sin())
+    @draw_in_wind(pen, cell, center => stamp(pen, scenery.clouds[variety], center, size))
   }
 }
 
 fn Scene.draw_pockets(self, pen: Pen) {
   for cell, charge in @plume.charges {
-    if charge != 0 {
-      cells.draw_pocket(pen, @layout.center_of(cell), @layout.pitch, charge, @seconds)
-    }
+    if charge == 0 { continue }
+    @draw_in_wind(pen, cell, at => cells.draw_pocket(pen, at, @layout.pitch, charge, @seconds))
   }
+}
+
+// Where a cell's ash was when the game began, so that a cloud keeps its shape as it's blown along.
+fn Scene.first_cell_of(self, cell: Int) -> Int {
+  layer = layer_of(cell)
+  drift = @game.turns.sum(turn => if turn.gust.layer == layer { turn.gust.wind.step } else { 0 })
+  layer * columns + (column_of(cell) - drift).floor_mod(columns)
+}
+
+// How many cells to the right of its place a layer is drawn.
+fn Scene.slide_of(self, layer: Int) -> F64 {
+  turn = @game.turns.last() else return 0.0
+  if turn.gust.layer != layer { return 0.0 }
+  -F64(turn.gust.wind.step) * (1.0 - ease_out(@elapsed / replay.slide_time))
+}
+
+// Draws something that rides the wind. As it slides off one end, it fades in at the other.
+fn Scene.draw_in_wind(self, pen: Pen, cell: Int, draw: fn(Point)) {
+  slide = @slide_of(layer_of(cell))
+  center = @layout.center_of(cell) + Point { x: slide * @layout.pitch }
+  column = F64(column_of(cell)) + slide
+  overhang = column - column.clamp(0.0, F64(columns - 1))
+  pen.save()
+  opacity = pen.global_alpha
+  pen.global_alpha = opacity * (1.0 - overhang.abs())
+  draw(center)
+  if overhang != 0.0 {
+    pen.global_alpha = opacity * overhang.abs()
+    draw(center - Point { x: overhang.sign() * F64(columns) * @layout.pitch })
+  }
+
+  pen.restore()
 }

@@ -1,0 +1,39 @@
+// The buttons that play the game.
+import icons { Icon }
+import ./rules/plume { Gust, Wind }
+import ./session
+import ./viewport
+
+// A button at each end of each layer.
+pub view Arrows() {
+  for layer in 0..viewport.layout.layers {
+    for wind in Wind.all { <Arrow gust={Gust { layer, wind }}/> }
+  }
+}
+
+view Arrow(gust: Gust) {
+  center = viewport.layout.arrow_for(gust)
+
+  <button
+    class="plain arrow"
+    aria-label="Blow layer {gust.layer + 1} {gust.wind.name}"
+    style.left="{center.x}px"
+    style.top="{center.y}px"
+    style.font-size="{viewport.layout.pitch}px"
+    disabled={session.game.plume.is_clear()}
+    on.click={session.blow(gust)}
+  >
+    <Icon name={if gust.wind == :left { icons.chevron_left } else { icons.chevron_right }}/>
+  </button>
+}
+
+pub view Toolbar() {
+  <div class="toolbar">
+    <button class="ghost" disabled={not session.can_undo} on.click={session.take_back()}>
+      <Icon name={icons.undo_2}/>"Undo"
+    </button>
+    <button class="ghost" disabled={session.game.turns.is_empty()} on.click={session.start_over()}>
+      <Icon name={icons.rotate_ccw}/>"Restart"
+    </button>
+  </div>
+}

@@ -1,0 +1,43 @@
+import test_tabs { BrowserTab, TestColor, css, open_blank_tab, wait }
+import ./picture/geometry { Point }
+import ./picture/layout { Layout }
+
+const width = 900
+const height = 640
+
+// Every frame has to be painted, so the tests run at a low frame rate.
+pub fn open_game(address: Str = "/") -> BrowserTab {
+  tab = open_blank_tab()
+  tab.resize(width, height)
+  tab.set_frame_rate(5)
+  tab.visit(address)
+  wait(200ms)
+  tab
+}
+
+pub fn figures(tab: BrowserTab) -> List<Text> { tab.texts(css(".figures dd")) }
+
+pub fn layout_of(tab: BrowserTab) -> Layout { Layout(width, height, tab.count(css(".arrow")) / 2) }
+
+// The color at some share of a cell's width below its middle.
+pub fn color_in(tab: BrowserTab, layout: Layout, cell: Int, down: F64) -> TestColor {
+  spot = layout.center_of(cell) + Point { y: down * layout.pitch }
+  tab.color_at(css("canvas"), spot.x, spot.y)
+}
+
+// Reads the plume back from the canvas's pixels, with a line for each layer.
+pub fn drawn_plume(tab: BrowserTab) -> List<Text> {
+  wait(200ms)
+  layout = layout_of(tab)
+  List.filled_by(layout.layers, layer => {
+    List
+      .filled_by(9, column => symbol_for(color_in(tab, layout, 9 * layer + column, -0.2)))
+      .join("")
+  })
+}
+
+fn symbol_for(color: TestColor) -> Text {
+  if color.r > 240 and color.g > 180 and color.b < 160 { return "+" }
+  if color.b > 240 and color.g > 180 and color.r < 160 { return "-" }
+  if color.g > 50 { "#" } else { "." }
+}
