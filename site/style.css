@@ -53,6 +53,30 @@ h1,
   text-transform: uppercase;
 }
 
+hgroup { display: block }
+
+.place {
+  margin: 0;
+  color: white;
+  font: 600 28px/1.1 var(--font-heading);
+}
+
+.caption {
+  max-width: 620px;
+  margin: 0;
+  color: #efe4f5;
+  font-size: clamp(13px, 3.5vw, 16px);
+  line-height: 1.4;
+  text-align: center;
+  text-shadow: 0 1px 8px #0a0812;
+  text-wrap: balance;
+}
+
+dialog {
+  border: 1px solid #342a4a;
+  background: #110d1e;
+}
+
 .figures {
   display: flex;
   gap: 28px;
@@ -111,6 +135,7 @@ h1,
     text-align: center;
   }
 
+  .place { font-size: 24px }
   .figures dd { font-size: 20px }
 
   .toolbar { gap: 0 }

@@ -1,5 +1,6 @@
 // Lightning in the Ash: a puzzle about steering lightning through a volcano's plume.
 import ./controls { Arrows, Toolbar }
+import ./medals { Result }
 import ./session
 import ./sky { Sky }
 
@@ -7,11 +8,18 @@ view Page() {
   <main class="dark">
     <Sky/>
     <header>
-      <hgroup><h1>"Lightning in the Ash"</h1></hgroup>
+      <hgroup><h1>"Lightning in the Ash"</h1><p class="place">{session.place.title()}</p></hgroup>
       <Figures/>
     </header>
     <Arrows/>
-    <footer><Toolbar/></footer>
+    <footer>
+      if session.final_score is some(score) {
+        <Result score={score}/>
+      } else {
+        <p class="caption" role="status">{session.place.advice()}</p>
+      }
+      <Toolbar/>
+    </footer>
   </main>
 }
 

@@ -1,5 +1,6 @@
 // The buttons that play the game.
 import icons { Icon }
+import ./atlas { Atlas }
 import ./rules/plume { Gust, Wind }
 import ./session
 import ./viewport
@@ -28,6 +29,8 @@ view Arrow(gust: Gust) {
 }
 
 pub view Toolbar() {
+  var shows_atlas = false
+
   <div class="toolbar">
     <button class="ghost" disabled={not session.can_undo} on.click={session.take_back()}>
       <Icon name={icons.undo_2}/>"Undo"
@@ -35,5 +38,9 @@ pub view Toolbar() {
     <button class="ghost" disabled={session.game.turns.is_empty()} on.click={session.start_over()}>
       <Icon name={icons.rotate_ccw}/>"Restart"
     </button>
+    <button class="ghost" on.click={@shows_atlas = true}>
+      <Icon name={icons.mountain}/>"Volcanoes"
+    </button>
   </div>
+  if @shows_atlas { <Atlas on.close={@shows_atlas = false}/> }
 }

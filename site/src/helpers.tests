@@ -1,6 +1,7 @@
 import test_tabs { BrowserTab, TestColor, css, open_blank_tab, wait }
 import ./picture/geometry { Point }
 import ./picture/layout { Layout }
+import ./rules/chart { read_gusts }
 
 const width = 900
 const height = 640
@@ -16,6 +17,14 @@ pub fn open_game(address: Str = "/") -> BrowserTab {
 }
 
 pub fn figures(tab: BrowserTab) -> List<Text> { tab.texts(css(".figures dd")) }
+
+pub fn title(tab: BrowserTab) -> Text { tab.texts(css(".place")).join("") }
+
+// Clicks the arrows for gusts such as "1R 2L", and waits for the lightning to end.
+pub fn blow(tab: BrowserTab, gusts: Str, patience: Duration = 2s) {
+  for gust in read_gusts(gusts) { tab.click("Blow layer {gust.layer + 1} {gust.wind.name}") }
+  wait(patience)
+}
 
 pub fn layout_of(tab: BrowserTab) -> Layout { Layout(width, height, tab.count(css(".arrow")) / 2) }
 

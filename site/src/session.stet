@@ -1,10 +1,15 @@
 // The game that's being played, and how much of its last turn has been shown.
+import router
 import extra/undo { History }
 import ./picture/replay { long_ago }
+import ./place { Place, from_query }
+import ./progress
 import ./rules/campaign { levels }
-import ./rules/game { Game }
+import ./rules/forge { Puzzle }
+import ./rules/game { Game, Score }
 import ./rules/plume { Gust }
 
+pub var place = Place.volcano(0)
 pub var puzzle = levels[0].puzzle()
 pub var game = Game(@puzzle.plume)
 var history = History<Game>.new()
@@ -17,11 +22,39 @@ pub live shown = replay.plume_at(@game, @elapsed)
 pub live is_settled = @elapsed >= replay.end_time(@game)
 pub live can_undo = @history.can_undo()
 
+// The score, once the last bolt has been shown.
+pub live final_score: Score? = if @is_settled { @game.score() } else { none }
+
+live requested = from_query(router.query("volcano"))
+
+task follow_address {
+  restart on @requested
+
+  // A bare address is filled in, so that Back still returns to this volcano once it's cleared.
+  @place = @requested else :volcano(progress.first_uncleared())
+  if @requested is none { router.replace(@place.address()) }
+  match @place {
+    :volcano(index) => begin(levels[index].puzzle())
+  }
+}
+
+pub fn go_to(next: Place) {
+  if next != @place { router.push(next.address()) }
+}
+
+fn begin(take next: Puzzle) {
+  @game = Game(next.plume)
+  @puzzle = next
+  @history.clear()
+  skip_replay()
+}
+
 // A gust that comes during a replay cuts it short, so the player never has to wait.
 pub fn blow(gust: Gust) {
   before = copy @game
   if not @game.blow(gust) { return }
   @history.record(before)
+  if @place is :volcano(index) and @game.score() is some(score) { progress.record(index, score) }
   play_turn()
 }
 

@@ -1,0 +1,32 @@
+// The player's best scores, which are saved in the browser.
+import json { Json }
+import storage
+import ./rules/campaign { levels }
+import ./rules/game { Score }
+
+// The two records for a volcano may come from different games.
+data Best { fewest_gusts: Size, longest_finale: Size }
+Best is Json
+
+data Progress { by_volcano: Map<Text, Best> = Map() }
+Progress is Json
+
+live saved = storage.slot("progress", Progress {})
+
+pub fn best_at(index: Size) -> Score? {
+  best = try @saved.value.by_volcano.get(levels[index].name)
+  Score { gusts: best.fewest_gusts, finale: best.longest_finale }
+}
+
+pub fn first_uncleared() -> Size {
+  levels.find_where(level => not @saved.value.by_volcano.has(level.name)) else 0
+}
+
+pub fn record(index: Size, score: Score) {
+  first = Best { fewest_gusts: score.gusts, longest_finale: score.finale }
+  @saved.change(it => {
+    edit best = it.by_volcano.get_or_insert(levels[index].name, first)
+    best.fewest_gusts = min(best.fewest_gusts, score.gusts)
+    best.longest_finale = max(best.longest_finale, score.finale)
+  })
+}
