@@ -91,6 +91,8 @@ dialog {
   white-space: nowrap;
 }
 
+.surging dd { text-shadow: 0 0 6px white, 0 0 22px #a096ff }
+
 .figures small {
   color: #d9c8e6;
   font-size: 13px;

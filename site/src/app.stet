@@ -29,5 +29,8 @@ view Figures() {
       <dt>"Gusts"</dt><dd>"{session.game.turns.size} "<small>"par {session.par.gusts}"</small></dd>
     </div>
     <div><dt>"Charge"</dt><dd>"±{session.shown.charge_left()}"</dd></div>
+    <div class.surging={session.bolts_fired > 0 and not session.is_settled}>
+      <dt>"Chain"</dt><dd>"{session.bolts_fired} "<small>"goal {session.par.finale}"</small></dd>
+    </div>
   </dl>
 }

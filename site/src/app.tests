@@ -11,7 +11,7 @@ test "a gust moves one layer of the picture, and wraps it round" {
   tab.click("Blow layer 4 right")
   wait(1s)
   expect drawn_plume(tab) == ["#.+.##..#", ".#...##..", ".###...-.", "#..###..#"]
-  expect figures(tab) == ["1 par 1", "±3"]
+  expect figures(tab) == ["1 par 1", "±3", "0 goal 1"]
 }
 
 test "Undo in the middle of a flash brings the charge back" {
@@ -19,10 +19,10 @@ test "Undo in the middle of a flash brings the charge back" {
   expect tab.is_disabled("Undo") and tab.is_disabled("Restart")
   tab.click("Blow layer 1 right")
   wait(700ms)
-  expect figures(tab) == ["1 par 1", "±0"]
+  expect figures(tab) == ["1 par 1", "±0", "1 goal 1"]
   tab.click("Undo")
   wait(1s)
-  expect figures(tab) == ["0 par 1", "±3"]
+  expect figures(tab) == ["0 par 1", "±3", "0 goal 1"]
   expect drawn_plume(tab) == stromboli
 }
 
@@ -32,6 +32,6 @@ test "quick gusts all count, and a restart can be undone" {
   tab.click("Restart")
   expect drawn_plume(tab) == stromboli
   tab.click("Undo")
-  expect figures(tab) == ["3 par 1", "±3"]
+  expect figures(tab) == ["3 par 1", "±3", "0 goal 1"]
   expect drawn_plume(tab)[1] == "..##...#."
 }

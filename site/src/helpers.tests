@@ -28,9 +28,9 @@ pub fn blow(tab: BrowserTab, gusts: Str, patience: Duration = 2s) {
 
 pub fn layout_of(tab: BrowserTab) -> Layout { Layout(width, height, tab.count(css(".arrow")) / 2) }
 
-// The color at some share of a cell's width below its middle.
-pub fn color_in(tab: BrowserTab, layout: Layout, cell: Int, down: F64) -> TestColor {
-  spot = layout.center_of(cell) + Point { y: down * layout.pitch }
+// The color at an offset from a cell's middle, which is given in cell widths.
+pub fn color_in(tab: BrowserTab, layout: Layout, cell: Int, offset: Point) -> TestColor {
+  spot = layout.center_of(cell) + offset * layout.pitch
   tab.color_at(css("canvas"), spot.x, spot.y)
 }
 
@@ -40,8 +40,29 @@ pub fn drawn_plume(tab: BrowserTab) -> List<Text> {
   layout = layout_of(tab)
   List.filled_by(layout.layers, layer => {
     List
-      .filled_by(9, column => symbol_for(color_in(tab, layout, 9 * layer + column, -0.2)))
+      .filled_by(9, column => symbol_for(color_in(tab, layout, 9 * layer + column, Point {
+        y: -0.2,
+      })))
       .join("")
+  })
+}
+
+// The cells whose dots say that they'll be hot for this many more gusts.
+pub fn drawn_heat(tab: BrowserTab, gusts_left: Int) -> List<Int> {
+  layout = layout_of(tab)
+  dot = Point { x: if gusts_left == 2 { 0.07 } else { 0.0 }, y: 0.41 }
+  List.filled_by(9 * layout.layers, cell => Int(cell)).filter(cell => {
+    color = color_in(tab, layout, cell, dot)
+    color.r > 240 and color.b > 210
+  })
+}
+
+// The cells that have white lightning through their middles.
+pub fn drawn_lightning(tab: BrowserTab) -> List<Int> {
+  layout = layout_of(tab)
+  List.filled_by(9 * layout.layers, cell => Int(cell)).filter(cell => {
+    color = color_in(tab, layout, cell, Point {})
+    color.g > 170 and color.b > 220
   })
 }
 

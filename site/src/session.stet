@@ -19,6 +19,7 @@ pub var elapsed = long_ago
 
 pub live par = @puzzle.solution.score()
 pub live shown = replay.plume_at(@game, @elapsed)
+pub live bolts_fired = replay.bolts_fired(@game, @elapsed)
 pub live is_settled = @elapsed >= replay.end_time(@game)
 pub live can_undo = @history.can_undo()
 
@@ -80,7 +81,7 @@ action play_turn() {
 
   @elapsed = 0.0
   var last_frame = await Window.next_frame()
-  while @elapsed < replay.end_time(@game) {
+  while @elapsed < replay.end_time(@game) + replay.sunrise_time {
     now = await Window.next_frame()
 
     // A hidden tab gets no frames, and its replay waits for the player to come back.

@@ -23,12 +23,14 @@ fn keep_painted(canvas: HTMLCanvasElement) {
 }
 
 fn paint_frame(pen: Pen, scenery: Scenery) {
+  is_gentle = Window.matches_media("(prefers-reduced-motion: reduce)")
   frame = Scene {
     layout: viewport.layout,
     game: session.game,
     plume: session.shown,
     elapsed: session.elapsed,
-    seconds: window.performance.now() / 1000.0,
+    seconds: if is_gentle { 0.0 } else { window.performance.now() / 1000.0 },
+    is_gentle,
   }
 
   frame.draw(pen, scenery)

@@ -54,7 +54,13 @@ pub fn glow(pen: Pen, center: Point, radius: F64, color: Color, opacity: F64) {
 // Starts a path through the points, for the caller to fill or stroke.
 pub fn outline(pen: Pen, points: [Point]) {
   pen.begin_path()
-  for point in points { pen.line_to(point.x, point.y) }
+  add_line(pen, points)
+}
+
+pub fn add_line(pen: Pen, points: [Point]) {
+  start = points.first() else return
+  pen.move_to(start.x, start.y)
+  for point in points[1..] { pen.line_to(point.x, point.y) }
 }
 
 pub fn outline_hexagon(pen: Pen, center: Point, width: F64) {
@@ -62,6 +68,7 @@ pub fn outline_hexagon(pen: Pen, center: Point, width: F64) {
     pen,
     List.filled_by(6, corner => center + polar(tau * (F64(corner) + 0.5) / 6.0, 0.577 * width)),
   )
+  pen.close_path()
 }
 
 pub fn fill(pen: Pen, style: Str) {

@@ -3,6 +3,7 @@ import browser
 import ../rules/game { Game }
 import ../rules/grid { column_of, columns, layer_of }
 import ../rules/plume { Plume }
+import ./bolts
 import ./cells
 import ./clouds
 import ./eruption
@@ -27,26 +28,54 @@ pub data Scene {
   elapsed: F64,
   // The clock for the smoke and the sparks.
   seconds: F64,
+  // For people who ask for less motion, bolts appear without a blaze.
+  is_gentle: Bool,
 }
 
 // The parts that are slow to paint, and that change only with the layout.
-pub type Scenery { night: HTMLCanvasElement, clouds: List<HTMLCanvasElement> }
+pub type Scenery {
+  night: HTMLCanvasElement,
+  morning: HTMLCanvasElement,
+  clouds: List<HTMLCanvasElement>,
+}
 
 pub fn Scenery.new(layout: Layout, sharpness: F64) -> Scenery {
   (width, height) = (layout.width, layout.height)
   cloud_pixels = cloud_size * layout.pitch * sharpness
   Scenery {
     night: prepaint(width, height, sharpness, pen => landscape.draw_night(pen, layout)),
+    morning: prepaint(width, height, sharpness, pen => landscape.draw_morning(pen, layout)),
     clouds: List.filled_by(cloud_varieties, variety => clouds.thick_cloud(variety, cloud_pixels)),
   }
 }
 
 pub fn Scene.draw(self, pen: Pen, scenery: Scenery) {
-  pen.draw_image(scenery.night, 0, 0, @layout.width, @layout.height)
-  eruption.draw_eruption(pen, @layout, @seconds, 1.0)
+  daylight = replay.daylight(@game, @elapsed)
+  @draw_backdrop(pen, scenery, daylight)
+  if daylight < 1.0 {
+    pen.global_alpha = 1.0 - daylight
+    @draw_ash(pen, scenery)
+    @draw_heat(pen)
+    @draw_pockets(pen)
+    pen.global_alpha = 1
+  }
+
+  @draw_chain(pen)
+}
+
+fn Scene.draw_backdrop(self, pen: Pen, scenery: Scenery, daylight: F64) {
+  if daylight < 1.0 {
+    pen.draw_image(scenery.night, 0, 0, @layout.width, @layout.height)
+  }
+
+  if daylight > 0.0 {
+    pen.global_alpha = daylight
+    pen.draw_image(scenery.morning, 0, 0, @layout.width, @layout.height)
+    pen.global_alpha = 1
+  }
+
+  eruption.draw_eruption(pen, @layout, @seconds, 1.0 - daylight)
   landscape.draw_volcano(pen, @layout)
-  @draw_ash(pen, scenery)
-  @draw_pockets(pen)
 }
 
 fn Scene.draw_ash(self, pen: Pen, scenery: Scenery) {
@@ -67,6 +96,38 @@ fn Scene.draw_pockets(self, pen: Pen) {
     if charge == 0 { continue }
     @draw_in_wind(pen, cell, at => cells.draw_pocket(pen, at, @layout.pitch, charge, @seconds))
   }
+}
+
+fn Scene.draw_heat(self, pen: Pen) {
+  for cell, heat in @plume.heat {
+    if heat > 0 {
+      bolts.draw_hot_cell(pen, @layout.center_of(cell), @layout.pitch, heat)
+    }
+  }
+
+  recent = @game.turns[max(0, @game.turns.size - 3)..]
+  for i, turn in recent {
+    seen = if i == recent.size - 1 { replay.bolts_fired(@game, @elapsed) } else { turn.chain.size }
+    for flash in turn.chain[..seen] {
+      heat = flash.bolt.path.map(cell => @plume.heat[cell]).min() else 0
+      if heat > 0 {
+        bolts.draw_channel(pen, @layout, flash.bolt.path, 0.45 * F64(heat))
+      }
+    }
+  }
+}
+
+fn Scene.draw_chain(self, pen: Pen) {
+  turn = @game.turns.last() else return
+  afterglow = replay.afterglow(@game, @elapsed)
+  if afterglow <= 0.0 { return }
+  var strikes = List<bolts.Strike>()
+  for bolt, flash in turn.chain[..replay.bolts_fired(@game, @elapsed)] {
+    age = if @is_gentle { replay.long_ago } else { @elapsed - replay.strike_time(bolt) }
+    strikes.push(bolts.Strike { flash, age })
+  }
+
+  bolts.draw_chain(pen, @layout, strikes, afterglow)
 }
 
 // Where a cell's ash was when the game began, so that a cloud keeps its shape as it's blown along.

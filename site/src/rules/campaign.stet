@@ -41,11 +41,11 @@ pub const levels: List<Level> = [
     advice: "A bolt leaves a hot channel that costs nothing to cross, so charge that's left over can fork from it.",
     solution: "1R 1R",
     chart: """
-      #   .   +5  .   .   .   #   #   .
-        .   #   #   #   .   #   #   .   #
-      #   .   #   #   .   #   #   #   .
-        .   #   #   .   #   #   -1  #   .
-      #   #   .   #   #   -1  -3  #   #
+      +6  .   .   .   .   .   #   #   .
+        #   #   #   #   .   #   #   #   #
+      #   #   #   #   .   .   #   .   -2
+        .   #   .   .   #   .   .   #   #
+      .   #   -2  #   #   #   #   -2  .
       """,
   },
   Level {
