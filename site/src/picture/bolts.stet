@@ -8,6 +8,7 @@ import ./paint { Pen, add_line, disc, fill, glow, outline, outline_hexagon, rgb,
 
 pub const arc_light = rgb(160, 150, 255)
 pub const plasma = rgb(255, 90, 200)
+const hot_wire = rgb(255, 170, 225)
 
 // A crooked line, made by pushing its midpoint aside and then doing the same to each half.
 fn zigzag(from: Point, to: Point, seed: Int, depth: Int) -> List<Point> {
@@ -111,19 +112,19 @@ pub fn draw_chain(pen: Pen, layout: Layout, strikes: [Strike], afterglow: F64) {
 }
 
 // A hot cell has a dot for each gust that it will still be hot for.
-pub fn draw_hot_cell(pen: Pen, center: Point, pitch: F64, heat: Int) {
+pub fn draw_hot_cell(pen: Pen, center: Point, pitch: F64, heat: Int, opacity: F64) {
   gusts_left = min(heat, 2)
   outline_hexagon(pen, center, 0.93 * pitch)
-  fill(pen, plasma.at(0.05 + 0.07 * F64(gusts_left)))
-  stroke(pen, 1.5, plasma.at(0.25 * F64(gusts_left)))
+  fill(pen, plasma.at(opacity * (0.05 + 0.07 * F64(gusts_left))))
+  stroke(pen, 1.5, plasma.at(opacity * 0.25 * F64(gusts_left)))
   for dot in 0..gusts_left {
     offset = Point { x: 0.14 * (F64(dot) - F64(gusts_left - 1) / 2.0), y: 0.41 }
-    disc(pen, center + offset * pitch, max(2.0, 0.04 * pitch), "#ffb0e6")
+    disc(pen, center + offset * pitch, max(2.0, 0.04 * pitch), hot_wire.at(opacity))
   }
 }
 
 pub fn draw_channel(pen: Pen, layout: Layout, path: [Size], warmth: F64) {
   outline(pen, course_of(layout, path))
   stroke(pen, 0.12 * layout.pitch, plasma.at(0.18 * warmth))
-  stroke(pen, max(1.2, 0.024 * layout.pitch), rgb(255, 170, 225).at(warmth))
+  stroke(pen, max(1.2, 0.024 * layout.pitch), hot_wire.at(warmth))
 }

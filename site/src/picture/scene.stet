@@ -99,10 +99,13 @@ fn Scene.draw_pockets(self, pen: Pen) {
 }
 
 fn Scene.draw_heat(self, pen: Pen) {
+  latest = @game.turns.last() else return
   for cell, heat in @plume.heat {
-    if heat > 0 {
-      bolts.draw_hot_cell(pen, @layout.center_of(cell), @layout.pitch, heat)
-    }
+    if heat == 0 { continue }
+
+    // A new hot cell comes into view as its lightning fades.
+    opacity = if latest.blown.heat[cell] > 0 { 1.0 } else { 1.0 - replay.afterglow(@game, @elapsed) }
+    bolts.draw_hot_cell(pen, @layout.center_of(cell), @layout.pitch, heat, opacity)
   }
 
   recent = @game.turns[max(0, @game.turns.size - 3)..]
