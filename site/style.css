@@ -17,7 +17,12 @@ main {
 canvas {
   display: block;
   max-width: none;
+  cursor: grab;
+  touch-action: pan-y pinch-zoom;
+  user-select: none;
 }
+
+canvas:active { cursor: grabbing }
 
 /* The words and figures lie over the canvas, and let the pointer through to it. */
 main > header,

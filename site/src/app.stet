@@ -1,4 +1,5 @@
 // Lightning in the Ash: a puzzle about steering lightning through a volcano's plume.
+import ./caption { Caption }
 import ./controls { Arrows, Toolbar }
 import ./medals { Result }
 import ./session
@@ -16,7 +17,7 @@ view Page() {
       if session.final_score is some(score) {
         <Result score={score}/>
       } else {
-        <p class="caption" role="status">{session.place.advice()}</p>
+        <Caption/>
       }
       <Toolbar/>
     </footer>

@@ -18,6 +18,8 @@ pub fn open_game(address: Str = "/") -> BrowserTab {
 
 pub fn figures(tab: BrowserTab) -> List<Text> { tab.texts(css(".figures dd")) }
 
+pub fn caption(tab: BrowserTab) -> Text { tab.texts(css(".caption")).join("") }
+
 pub fn title(tab: BrowserTab) -> Text { tab.texts(css(".place")).join("") }
 
 // Clicks the arrows for gusts such as "1R 2L", and waits for the lightning to end.

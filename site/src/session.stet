@@ -17,6 +17,9 @@ var history = History<Game>.new()
 // Seconds since the last gust.
 pub var elapsed = long_ago
 
+// How much of a cell the layer had been dragged before that gust.
+pub var head_start = 0.0
+
 pub live par = @puzzle.solution.score()
 pub live shown = replay.plume_at(@game, @elapsed)
 pub live bolts_fired = replay.bolts_fired(@game, @elapsed)
@@ -51,11 +54,12 @@ fn begin(take next: Puzzle) {
 }
 
 // A gust that comes during a replay cuts it short, so the player never has to wait.
-pub fn blow(gust: Gust) {
+pub fn blow(gust: Gust, already_moved: F64 = 0.0) {
   before = copy @game
   if not @game.blow(gust) { return }
   @history.record(before)
   if @place is :volcano(index) and @game.score() is some(score) { progress.record(index, score) }
+  @head_start = already_moved
   play_turn()
 }
 
@@ -71,7 +75,7 @@ pub fn start_over() {
   skip_replay()
 }
 
-fn skip_replay() {
+pub fn skip_replay() {
   play_turn.stop()
   @elapsed = long_ago
 }

@@ -2,6 +2,7 @@
 import browser
 import ./picture/paint { Pen }
 import ./picture/scene { Scene, Scenery }
+import ./pointer
 import ./session
 import ./viewport
 
@@ -29,8 +30,12 @@ fn paint_frame(pen: Pen, scenery: Scenery) {
     game: session.game,
     plume: session.shown,
     elapsed: session.elapsed,
+    head_start: session.head_start,
     seconds: if is_gentle { 0.0 } else { window.performance.now() / 1000.0 },
     is_gentle,
+    lean: pointer.lean,
+    forecast: pointer.forecast,
+    probe: pointer.probe,
   }
 
   frame.draw(pen, scenery)
@@ -42,6 +47,11 @@ pub view Sky() {
     aria-label="The plume"
     style.width="{viewport.layout.width}px"
     style.height="{viewport.layout.height}px"
+    on.pointerdown={pointer.press(event)}
+    on.pointermove={pointer.move(event)}
+    on.pointerup={pointer.release(event)}
+    on.pointerleave={pointer.leave(event)}
+    on.pointercancel={pointer.cancel()}
     on.mount={await keep_painted(element)}
   ></canvas>
 }

@@ -38,6 +38,16 @@ pub fn Layout.center_of(self, cell: Int) -> Point {
   Point { x: @origin.x + F64(indent_of(cell)) * @pitch / 2.0, y: @layer_y(layer_of(cell)) }
 }
 
+pub fn Layout.layer_at(self, y: F64) -> Size? {
+  layer = try ((y - @origin.y) / @layer_height()).round().to_int()
+  if 0 <= layer < @layers { layer } else { none }
+}
+
+pub fn Layout.cell_at(self, point: Point) -> Size? {
+  first = columns * try @layer_at(point.y)
+  first + try ((point.x - @center_of(first).x) / @pitch).round().to_int(0, columns - 1)
+}
+
 // The middle of a gust's button, which is at the end of the layer that it blows toward.
 pub fn Layout.arrow_for(self, gust: Gust) -> Point {
   middle = @center_of(gust.layer * columns + columns / 2)
@@ -48,6 +58,7 @@ test "the tallest plume fits between the window's edges, above the crater" {
   layout = Layout(each(320, 390, 844, 1280, 2560), each(390, 640, 800, 1440), 6)
   for cell in 0..54 {
     center = layout.center_of(cell)
+    expect layout.cell_at(center) == some(cell)
     expect layout.pitch < center.x < layout.width - layout.pitch
     expect 84.0 < center.y - layout.pitch / 2.0 and center.y + layout.pitch < layout.crater.y
   }

@@ -2,12 +2,14 @@
 import browser
 import ../rules/game { Game }
 import ../rules/grid { column_of, columns, layer_of }
+import ../rules/lightning { Bolt, Turn }
 import ../rules/plume { Plume }
 import ./bolts
 import ./cells
 import ./clouds
 import ./eruption
 import ./geometry { Point, ease_out }
+import ./guides { Lean }
 import ./landscape
 import ./layout { Layout }
 import ./paint { Pen, prepaint, stamp }
@@ -26,10 +28,14 @@ pub data Scene {
   plume: read Plume,
   // Seconds since the last gust.
   elapsed: F64,
+  head_start: F64,
   // The clock for the smoke and the sparks.
   seconds: F64,
   // For people who ask for less motion, bolts appear without a blaze.
   is_gentle: Bool,
+  lean: Lean?,
+  forecast: Turn?,
+  probe: Bolt?,
 }
 
 // The parts that are slow to paint, and that change only with the layout.
@@ -56,11 +62,13 @@ pub fn Scene.draw(self, pen: Pen, scenery: Scenery) {
     pen.global_alpha = 1.0 - daylight
     @draw_ash(pen, scenery)
     @draw_heat(pen)
+    if @forecast is some(turn) { guides.draw_forecast(pen, @layout, turn) }
     @draw_pockets(pen)
     pen.global_alpha = 1
   }
 
   @draw_chain(pen)
+  if @probe is some(bolt) { guides.draw_probe(pen, @layout, @plume, bolt) }
 }
 
 fn Scene.draw_backdrop(self, pen: Pen, scenery: Scenery, daylight: F64) {
@@ -104,7 +112,12 @@ fn Scene.draw_heat(self, pen: Pen) {
     if heat == 0 { continue }
 
     // A new hot cell comes into view as its lightning fades.
-    opacity = if latest.blown.heat[cell] > 0 { 1.0 } else { 1.0 - replay.afterglow(@game, @elapsed) }
+    opacity = if latest.blown.heat[cell] > 0 {
+      1.0
+    } else {
+      1.0 - replay.afterglow(@game, @elapsed)
+    }
+
     bolts.draw_hot_cell(pen, @layout.center_of(cell), @layout.pitch, heat, opacity)
   }
 
@@ -142,9 +155,10 @@ fn Scene.first_cell_of(self, cell: Int) -> Int {
 
 // How many cells to the right of its place a layer is drawn.
 fn Scene.slide_of(self, layer: Int) -> F64 {
+  if @lean is some(held) and held.layer == layer { return held.cells }
   turn = @game.turns.last() else return 0.0
   if turn.gust.layer != layer { return 0.0 }
-  -F64(turn.gust.wind.step) * (1.0 - ease_out(@elapsed / replay.slide_time))
+  -F64(turn.gust.wind.step) * (1.0 - @head_start) * (1.0 - ease_out(@elapsed / replay.slide_time))
 }
 
 // Draws something that rides the wind. As it slides off one end, it fades in at the other.

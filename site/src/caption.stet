@@ -1,0 +1,33 @@
+// The line of words under the plume, which says whatever is most useful just now.
+import ./picture/cells { signed }
+import ./pointer
+import ./rules/game { is_stranded }
+import ./rules/lightning { Bolt, Turn, supply }
+import ./rules/plume { Plume }
+import ./session
+
+pub view Caption() {
+  <p class="caption" role="status">{words()}</p>
+}
+
+fn words() -> Text {
+  if pointer.forecast is some(turn) { return describe_forecast(turn) }
+  if pointer.probe is some(bolt) { return describe_probe(session.game.plume, bolt) }
+  if session.is_settled and is_stranded(session.game.plume) {
+    return "The channels have gone cold, and these pockets can never meet. Undo, or restart."
+  }
+
+  session.place.advice()
+}
+
+fn describe_forecast(turn: Turn) -> Text {
+  if turn.chain.is_empty() { return "Let go to blow this layer. Nothing will flash yet." }
+  ending = if turn.settled.is_clear() { ", and clear the plume!" } else { "." }
+  "Let go to set off {turn.chain.size.with_noun("bolt", "bolts")}{ending}"
+}
+
+fn describe_probe(plume: Plume, bolt: Bolt) -> Text {
+  pair = "{signed(plume.charges[bolt.from])} and {signed(plume.charges[bolt.to])}"
+  supplied = supply(plume, bolt.from, bolt.to)
+  "{pair} supply {supplied}, but the easiest path between them costs {bolt.cost}."
+}

@@ -1,0 +1,44 @@
+// Marks that help the player to plan.
+import browser
+import ../rules/lightning { Bolt, Turn, supply }
+import ../rules/plume { Plume }
+import ./geometry { Point }
+import ./layout { Layout }
+import ./paint { Pen, disc, outline, outline_hexagon, stroke, write }
+
+// A layer that's being dragged, and how far to the right it has gone.
+pub data Lean { layer: Size, cells: F64 }
+
+const affordable = "#f3efff"
+const too_costly = "#ff7a70"
+
+// Draws a plain line where each bolt of a turn would go.
+pub fn draw_forecast(pen: Pen, layout: Layout, turn: Turn) {
+  for flash in turn.chain {
+    outline(pen, flash.bolt.path.map(cell => layout.center_of(cell)))
+    stroke(pen, 0.12 * layout.pitch, "#4d4590")
+  }
+
+  for flash in turn.chain {
+    outline(pen, flash.bolt.path.map(cell => layout.center_of(cell)))
+    stroke(pen, 0.035 * layout.pitch, affordable)
+  }
+}
+
+// Counts up the cost along a bolt that can't fire. It turns red where the supply has run out.
+pub fn draw_probe(pen: Pen, layout: Layout, plume: Plume, bolt: Bolt) {
+  var spent = 0
+  for cell in bolt.path {
+    spent += plume.resistance_at(cell)
+    color = if spent <= supply(plume, bolt.from, bolt.to) { affordable } else { too_costly }
+    center = layout.center_of(cell)
+    outline_hexagon(pen, center, 0.93 * layout.pitch)
+    stroke(pen, 1.5, color)
+
+    // A pocket's own number is in the middle of its cell.
+    badge = center + Point { y: if plume.charges[cell] == 0 { 0.0 } else { 0.45 * layout.pitch } }
+    radius = max(8.0, 0.15 * layout.pitch)
+    disc(pen, badge, radius, color)
+    write(pen, "{spent}", badge, 1.15 * radius, "#161024")
+  }
+}

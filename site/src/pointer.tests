@@ -1,0 +1,85 @@
+import test_tabs { BrowserTab, css, wait }
+import ./helpers { blow, caption, color_in, drawn_lightning, figures, layout_of, open_game }
+
+with test_tabs
+
+const canvas = css("canvas")
+
+fn hover_cell(tab: BrowserTab, cell: Int) {
+  center = layout_of(tab).center_of(cell)
+  tab.point_at(canvas, center.x, center.y)
+}
+
+fn hold_drag(tab: BrowserTab, from: Int, to: Int) {
+  hover_cell(tab, from)
+  tab.pointer_down()
+  hover_cell(tab, to)
+  wait(200ms)
+}
+
+test "a held drag forecasts the bolt that letting go then fires" {
+  tab = open_game()
+  hold_drag(tab, 2, 3)
+  expect caption(tab) == "Let go to set off 1 bolt, and clear the plume!"
+  expect drawn_lightning(tab).filter(cell => cell != 3 and cell != 25) == [4, 13, 23, 24]
+  expect figures(tab)[0] == "0 par 1"
+  tab.pointer_up()
+  wait(4s)
+  expect drawn_lightning(tab) == [3, 4, 13, 23, 24, 25]
+}
+
+test "a long drag is still one gust" {
+  tab = open_game()
+  hold_drag(tab, 34, 28)
+  tab.pointer_up()
+  expect figures(tab)[0] == "1 par 1"
+}
+
+test "a drag that's brought back costs nothing" {
+  tab = open_game()
+  hold_drag(tab, 2, 3)
+  hover_cell(tab, 2)
+  tab.pointer_up()
+  expect figures(tab)[0] == "0 par 1"
+}
+
+test "a drag doesn't carry over to another volcano" {
+  tab = open_game()
+  tab.click("Volcanoes")
+  tab.click(css(".volcano:last-child"))
+  hold_drag(tab, 2, 3)
+  tab.back()
+  tab.pointer_up()
+  expect figures(tab) == ["0 par 1", "±3", "0 goal 1"]
+}
+
+test "a swipe blows a layer, and a tap only measures" {
+  tab = open_game()
+  (from, to) = (layout_of(tab).center_of(2), layout_of(tab).center_of(3))
+  tab.finger_down(canvas, from.x, from.y)
+  tab.finger_up()
+  expect caption(tab) == "+3 and −3 supply 6, but the easiest path between them costs 7."
+  tab.finger_down(canvas, from.x, from.y)
+  tab.finger_move(canvas, to.x, to.y)
+  tab.finger_up()
+  expect figures(tab)[0] == "1 par 1"
+}
+
+test "pointing at a pocket measures its path, in red where the supply runs out" {
+  tab = open_game("/?volcano=2")
+  hover_cell(tab, 22)
+  wait(200ms)
+  expect caption(tab) == "+2 and −2 supply 4, but the easiest path between them costs 5."
+  expect color_in(tab, layout_of(tab), 12, Point { x: 0.11 }).g == 239
+  expect color_in(tab, layout_of(tab), 22, Point { x: 0.11, y: 0.45 }).g == 122
+  hover_cell(tab, 23)
+  expect caption(tab).starts_with("A cell of thin ash")
+}
+
+test "the player is told once the last pockets are stranded" {
+  tab = open_game("/?volcano=4")
+  blow(tab, "1R 3L", patience: 1s)
+  expect caption(tab).starts_with("A channel stays put")
+  blow(tab, "3L", patience: 1s)
+  expect caption(tab).starts_with("The channels have gone cold")
+}

@@ -1,0 +1,28 @@
+// How near a pocket is to flashing.
+import ./lightning { Bolt, are_opposite, supply }
+import ./plume { Ash, Plume }
+import ./route { Survey, cost_of, is_best_path }
+
+pub fn shortfall(plume: Plume, bolt: Bolt) -> Int { bolt.cost - supply(plume, bolt.from, bolt.to) }
+
+// The bolt that would join two pockets if they could pay for it.
+fn easiest_bolt(plume: Plume, from: Size, to: Size) -> Bolt {
+  require are_opposite(plume, from, to)
+  claim is_best_path(plume.resistances(), result.path, from, to)
+  claim result.cost == cost_of(plume.resistances(), result.path)
+
+  beyond_any_path = plume.cell_count() * Ash.thick.resistance + 1
+  survey = Survey(plume.resistances(), to, beyond_any_path)
+  Bolt { from, to, path: survey.path_from(from), cost: survey.cost_from(from) }
+}
+
+// Of the bolts that would start or end at a cell, the one that falls short by least.
+pub fn nearest_miss(plume: Plume, cell: Size) -> Bolt? {
+  var bolts = List<Bolt>()
+  for other in 0..plume.cell_count() {
+    if are_opposite(plume, cell, other) { bolts.push(easiest_bolt(plume, cell, other)) }
+    if are_opposite(plume, other, cell) { bolts.push(easiest_bolt(plume, other, cell)) }
+  }
+
+  bolts.min_by(bolt => shortfall(plume, bolt))
+}
