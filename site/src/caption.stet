@@ -1,4 +1,5 @@
 // The line of words under the plume, which says whatever is most useful just now.
+import ./hints { Hint }
 import ./picture/cells { signed }
 import ./pointer
 import ./rules/game { is_stranded }
@@ -13,6 +14,7 @@ pub view Caption() {
 fn words() -> Text {
   if pointer.forecast is some(turn) { return describe_forecast(turn) }
   if pointer.probe is some(bolt) { return describe_probe(session.game.plume, bolt) }
+  if hints.hint is some(hint) { return describe_hint(hint) }
   if session.is_settled and is_stranded(session.game.plume) {
     return "The channels have gone cold, and these pockets can never meet. Undo, or restart."
   }
@@ -24,6 +26,17 @@ fn describe_forecast(turn: Turn) -> Text {
   if turn.chain.is_empty() { return "Let go to blow this layer. Nothing will flash yet." }
   ending = if turn.settled.is_clear() { ", and clear the plume!" } else { "." }
   "Let go to set off {turn.chain.size.with_noun("bolt", "bolts")}{ending}"
+}
+
+fn describe_hint(hint: Hint) -> Text {
+  match hint {
+    :thinking => "Reading the wind…"
+    :found(gust, gusts_left) => {
+      gusts = gusts_left.with_noun("more gust", "more gusts")
+      "Blow layer {gust.layer + 1} {gust.wind.name}. You can clear the plume in {gusts}."
+    }
+    :not_found => "No {hints.lookahead} gusts can clear the plume from here. Try Undo."
+  }
 }
 
 fn describe_probe(plume: Plume, bolt: Bolt) -> Text {

@@ -1,6 +1,7 @@
 // The buttons that play the game.
 import icons { Icon }
 import ./atlas { Atlas }
+import ./hints
 import ./rules/plume { Gust, Wind }
 import ./session
 import ./viewport
@@ -17,6 +18,7 @@ view Arrow(gust: Gust) {
 
   <button
     class="plain arrow"
+    class.hinted={hints.hint is some(:found(suggested, _)) and suggested == gust}
     aria-label="Blow layer {gust.layer + 1} {gust.wind.name}"
     style.left="{center.x}px"
     style.top="{center.y}px"
@@ -37,6 +39,9 @@ pub view Toolbar() {
     </button>
     <button class="ghost" disabled={session.game.turns.is_empty()} on.click={session.start_over()}>
       <Icon name={icons.rotate_ccw}/>"Restart"
+    </button>
+    <button class="ghost" disabled={session.game.plume.is_clear()} on.click={hints.ask()}>
+      <Icon name={icons.lightbulb}/>"Hint"
     </button>
     <button class="ghost" on.click={@shows_atlas = true}>
       <Icon name={icons.mountain}/>"Volcanoes"

@@ -1,0 +1,43 @@
+// Suggests a gust, when the player asks for one.
+import ./pacing { Pace }
+import ./pointer
+import ./rules/plume { Gust }
+import ./rules/solver { Search }
+import ./session
+
+pub const lookahead = 4
+
+pub type Hint = thinking | found(gust: Gust, gusts_left: Size) | not_found
+
+pub var hint: Hint? = none
+
+pub action ask() {
+  skip if running
+
+  if session.game.plume.is_clear() { return }
+  pointer.cancel()
+
+  // There's nothing to search for while the player is following the known solution.
+  known = copy session.puzzle.solution.gusts
+  played = session.game.turns.map(turn => turn.gust)
+  if played.size < known.size and known[..played.size] == played {
+    @hint = :found(known[played.size], known.size - played.size)
+    return
+  }
+
+  @hint = :thinking
+  var search = Search(session.game.plume, lookahead), pace = Pace()
+  while search.step() { await pace.breathe() }
+  @hint = if search.best is some(best) {
+    :found(best.gusts[0], best.gusts.size)
+  } else {
+    :not_found
+  }
+}
+
+task forget_on_change {
+  restart on session.game
+
+  ask.stop()
+  @hint = none
+}

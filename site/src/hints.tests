@@ -1,0 +1,32 @@
+import test_tabs { css }
+import ./helpers { blow, caption, open_game }
+
+with test_tabs
+
+test "a hint names a gust and marks its arrow, until the plume changes" {
+  tab = open_game("/?volcano=2")
+  tab.click("Hint")
+  expect caption(tab) == "Blow layer 2 left. You can clear the plume in 2 more gusts."
+  expect tab.attribute(css(".hinted"), "aria-label") == "Blow layer 2 left"
+  tab.click("Blow layer 1 left")
+  expect tab.count(css(".hinted")) == 0
+}
+
+test "hints lead back from a wrong turn" {
+  tab = open_game()
+  tab.click("Blow layer 1 left")
+  for gusts_left in ["2 more gusts.", "1 more gust."] {
+    tab.click("Hint")
+    expect caption(tab).ends_with(gusts_left)
+    tab.click(css(".hinted"))
+  }
+
+  expect tab.is_disabled("Hint")
+}
+
+test "a hint admits it when it finds no way" {
+  tab = open_game("/?volcano=4")
+  blow(tab, "1R 3L 3L", patience: 0s)
+  tab.click("Hint")
+  expect caption(tab) == "No 4 gusts can clear the plume from here. Try Undo."
+}
