@@ -10,7 +10,7 @@ view Page() {
     <Sky/>
     <header>
       <hgroup><h1>"Lightning in the Ash"</h1><p class="place">{session.place.title()}</p></hgroup>
-      <Figures/>
+      if not session.is_forging { <Figures/> }
     </header>
     <Arrows/>
     <footer>

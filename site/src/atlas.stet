@@ -1,7 +1,7 @@
 // The list of volcanoes, with the medals won at each.
 import widgets/dialog { Dialog }
 import ./medals { Medals }
-import ./place { Place }
+import ./place { Place, random_wild }
 import ./progress
 import ./rules/campaign { levels }
 import ./session
@@ -30,6 +30,9 @@ pub view Atlas(on.close) {
         </button>
       }
     </div>
-    <footer><button on.click={on.close()}>"Close"</button></footer>
+    <footer>
+      <button on.click={on.close()}>"Close"</button>
+      <button class="primary" on.click={choose(random_wild())}>"Wild plume"</button>
+    </footer>
   </Dialog>
 }

@@ -12,6 +12,7 @@ pub view Caption() {
 }
 
 fn words() -> Text {
+  if session.is_forging { return "The mountain stirs…" }
   if pointer.forecast is some(turn) { return describe_forecast(turn) }
   if pointer.probe is some(bolt) { return describe_probe(session.game.plume, bolt) }
   if hints.hint is some(hint) { return describe_hint(hint) }

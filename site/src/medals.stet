@@ -1,5 +1,6 @@
 // The card that ends a game, and the small medals in the list of volcanoes.
 import icons { Icon }
+import ./place { random_wild }
 import ./rules/campaign { levels }
 import ./rules/game { Medal, Score }
 import ./session
@@ -43,6 +44,10 @@ pub view Result(score: Score) {
     if session.place is :volcano(index) and index + 1 < levels.size {
       <button class="primary" autofocus on.click={session.go_to(:volcano(index + 1))}>
         "Next volcano"<Icon name={icons.arrow_right}/>
+      </button>
+    } else {
+      <button class="primary" autofocus on.click={session.go_to(random_wild())}>
+        "New wild plume"<Icon name={icons.arrow_right}/>
       </button>
     }
   </section>

@@ -1,13 +1,16 @@
 // The game that's being played, and how much of its last turn has been shown.
 import router
 import extra/undo { History }
+import ./pacing { Pace }
 import ./picture/replay { long_ago }
 import ./place { Place, from_query }
 import ./progress
 import ./rules/campaign { levels }
-import ./rules/forge { Puzzle }
+import ./rules/forge { Forge, Puzzle, Recipe }
 import ./rules/game { Game, Score }
 import ./rules/plume { Gust }
+
+const wild_recipe = Recipe { layers: 5, gusts: 3, max_pockets: 11, min_finale: 5 }
 
 pub var place = Place.volcano(0)
 pub var puzzle = levels[0].puzzle()
@@ -21,6 +24,7 @@ pub var elapsed = long_ago
 pub var head_start = 0.0
 
 pub live par = @puzzle.solution.score()
+pub live is_forging = @puzzle.plume.is_clear()
 pub live shown = replay.plume_at(@game, @elapsed)
 pub live bolts_fired = replay.bolts_fired(@game, @elapsed)
 pub live is_settled = @elapsed >= replay.end_time(@game)
@@ -29,7 +33,7 @@ pub live can_undo = @history.can_undo()
 // The score, once the last bolt has been shown.
 pub live final_score: Score? = if @is_settled { @game.score() } else { none }
 
-live requested = from_query(router.query("volcano"))
+live requested = from_query(router.query("volcano"), router.query("wild"))
 
 task follow_address {
   restart on @requested
@@ -39,6 +43,16 @@ task follow_address {
   if @requested is none { router.replace(@place.address()) }
   match @place {
     :volcano(index) => begin(levels[index].puzzle())
+    :wild(number) => await begin_wild(number)
+  }
+}
+
+fn begin_wild(number: u32) {
+  begin(Puzzle.blank(wild_recipe.layers))
+  var wild = Forge(number, wild_recipe), pace = Pace()
+  loop {
+    if wild.step() is some(forged) { return begin(forged) }
+    await pace.breathe()
   }
 }
 

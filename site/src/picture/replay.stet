@@ -34,7 +34,7 @@ pub fn afterglow(game: Game, elapsed: F64) -> F64 {
 
 // How far the night has turned to morning, from 0 to 1.
 pub fn daylight(game: Game, elapsed: F64) -> F64 {
-  if not game.plume.is_clear() { return 0.0 }
+  if game.score() is none { return 0.0 }
   share = ((elapsed - end_time(game)) / sunrise_time).clamp(0.0, 1.0)
   share * share * (3.0 - 2.0 * share)
 }

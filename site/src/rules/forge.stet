@@ -2,6 +2,7 @@
 // keeping each change after which those gusts still clear it with as good a show. Every so often it
 // searches for a quicker win, which later changes are rewarded for spoiling.
 import random { Rng }
+import ./chart { read_plume }
 import ./game { play }
 import ./grid { columns }
 import ./lightning { next_flash }
@@ -14,6 +15,11 @@ const rounds_per_draft = 10
 pub data Recipe { layers: Size, gusts: Size, max_pockets: Size, min_finale: Size }
 
 pub data Puzzle { plume: Plume, solution: Solution }
+
+// An empty sky, to show until a puzzle is ready.
+pub fn Puzzle.blank(layers: Size) -> Puzzle {
+  Puzzle { plume: read_plume(". ".repeat(layers * columns)), solution: Solution { gusts: [], finale: 0 } }
+}
 
 data Draft {
   plume: Plume,
