@@ -126,6 +126,7 @@ dialog {
 }
 
 .arrow:hover { color: white; background: rgb(255 255 255 / 0.08) }
+.arrow.chosen { color: white; background: rgb(160 150 255 / 0.3) }
 .arrow.hinted { color: #161024; background: #ffd27d; box-shadow: 0 0 0.4em #ff9d2e }
 .arrow:disabled { opacity: 0; pointer-events: none }
 

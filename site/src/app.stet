@@ -1,12 +1,13 @@
 // Lightning in the Ash: a puzzle about steering lightning through a volcano's plume.
 import ./caption { Caption }
 import ./controls { Arrows, Toolbar }
+import ./keys
 import ./medals { Result }
 import ./session
 import ./sky { Sky }
 
 view Page() {
-  <main class="dark">
+  <main class="dark" on.keydown={keys.press(event)}>
     <Sky/>
     <header>
       <hgroup><h1>"Lightning in the Ash"</h1><p class="place">{session.place.title()}</p></hgroup>

@@ -1,7 +1,9 @@
 // The buttons that play the game.
 import icons { Icon }
 import ./atlas { Atlas }
+import ./help { Help }
 import ./hints
+import ./keys
 import ./rules/plume { Gust, Wind }
 import ./session
 import ./viewport
@@ -18,6 +20,7 @@ view Arrow(gust: Gust) {
 
   <button
     class="plain arrow"
+    class.chosen={keys.chosen_layer == gust.layer}
     class.hinted={hints.hint is some(:found(suggested, _)) and suggested == gust}
     aria-label="Blow layer {gust.layer + 1} {gust.wind.name}"
     style.left="{center.x}px"
@@ -32,6 +35,7 @@ view Arrow(gust: Gust) {
 
 pub view Toolbar() {
   var shows_atlas = false
+  var shows_help = false
 
   <div class="toolbar">
     <button class="ghost" disabled={not session.can_undo} on.click={session.take_back()}>
@@ -46,6 +50,8 @@ pub view Toolbar() {
     <button class="ghost" on.click={@shows_atlas = true}>
       <Icon name={icons.mountain}/>"Volcanoes"
     </button>
+    <button class="ghost" on.click={@shows_help = true}><Icon name={icons.book_open}/>"Rules"</button>
   </div>
+  if @shows_help { <Help on.close={@shows_help = false}/> }
   if @shows_atlas { <Atlas on.close={@shows_atlas = false}/> }
 }

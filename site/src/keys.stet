@@ -1,0 +1,52 @@
+// Playing from the keyboard.
+import widgets/shortcuts { Command, Listener }
+import ./hints
+import ./pointer
+import ./rules/plume { Gust, Wind }
+import ./session
+
+pub type Order = move(layers: Int) | blow(wind: Wind) | undo | start_over | hint | let_go
+
+pub const commands: List<Command<Order>> = [
+  Command { id: :move(-1), label: "Choose the layer above", keys: "up" },
+  Command { id: :move(1), label: "Choose the layer below", keys: "down" },
+  Command { id: :blow(:left), label: "Blow it left", keys: "left" },
+  Command { id: :blow(:right), label: "Blow it right", keys: "right" },
+  Command { id: :undo, label: "Undo", keys: "z" },
+  Command { id: :start_over, label: "Restart", keys: "r" },
+  Command { id: :hint, label: "Hint", keys: "h" },
+  Command { id: :let_go, label: "Cancel a drag", keys: "escape" },
+]
+
+var listener = Listener()
+
+// No layer is marked until an arrow key has been pressed.
+var cursor: Size? = none
+
+live last_layer = session.game.plume.layer_count() - 1
+pub live chosen_layer = @cursor.map(layer => Size(min(layer, @last_layer)))
+
+pub fn press(event: KeyEvent) {
+  order = @listener.press(event, commands) else return
+  match order {
+    :move(layers) => move_cursor(layers)
+    // Every gust counts against par, so a key that's held down blows only once.
+    :blow(wind) => if not event.repeat { blow_chosen(wind) }
+    :undo => session.take_back()
+    :start_over => session.start_over()
+    :hint => hints.ask()
+    :let_go => pointer.cancel()
+  }
+}
+
+fn blow_chosen(wind: Wind) {
+  if @chosen_layer is some(layer) { session.blow(Gust { layer, wind }) } else { @cursor = 0 }
+}
+
+fn move_cursor(layers: Int) {
+  @cursor = if @chosen_layer is some(layer) {
+    Size((layer + layers).clamp(0, @last_layer))
+  } else {
+    0
+  }
+}

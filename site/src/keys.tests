@@ -1,0 +1,45 @@
+import test_tabs { css, wait }
+import ./helpers { figures, layout_of, open_game, title }
+
+with test_tabs
+
+test "two volcanoes can be cleared by keys alone" {
+  tab = open_game()
+  for key in ["down", "up", "right"] { tab.press(key) }
+  wait(2s)
+  tab.press("enter")
+  expect title(tab) == "2. Etna"
+  for key in ["down", "right", "z", "left", "left"] { tab.press(key) }
+  wait(2s)
+  expect tab.texts(css(".result h2")) == ["Cleared in 2 gusts, ending with 1 bolt"]
+  tab.press("left")
+  expect figures(tab)[0] == "2 par 2"
+  tab.press("r")
+  expect figures(tab)[0] == "0 par 2"
+}
+
+test "the first arrow key only marks a layer, and keys do nothing behind the rules" {
+  tab = open_game()
+  tab.press("left")
+  expect tab.count(css(".chosen")) == 2
+  tab.click("Rules")
+  tab.press("left")
+  tab.press("escape")
+  expect figures(tab)[0] == "0 par 1"
+  tab.press("left")
+  expect figures(tab)[0] == "1 par 1"
+}
+
+test "Escape or Undo ends a drag without a gust" {
+  tab = open_game()
+  tab.click("Blow layer 4 left")
+  center = layout_of(tab).center_of(2)
+  for (key, gusts) in [("escape", "1 par 1"), ("z", "0 par 1")] {
+    tab.point_at(css("canvas"), center.x, center.y)
+    tab.pointer_down()
+    tab.point_at(css("canvas"), center.x + 90.0, center.y)
+    tab.press(key)
+    tab.pointer_up()
+    expect figures(tab)[0] == gusts
+  }
+}
