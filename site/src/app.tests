@@ -35,3 +35,12 @@ test "quick gusts all count, and a restart can be undone" {
   expect figures(tab) == ["3 par 1", "±3", "0 goal 1"]
   expect drawn_plume(tab)[1] == "..##...#."
 }
+
+test "muting is remembered" {
+  tab = open_game()
+  tab.click("Blow layer 4 left")
+  tab.click("Mute")
+  tab.reload()
+  tab.click("Unmute")
+  expect tab.is_visible("Mute")
+}

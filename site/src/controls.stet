@@ -6,6 +6,7 @@ import ./hints
 import ./keys
 import ./rules/plume { Gust, Wind }
 import ./session
+import ./sound
 import ./viewport
 
 // A button at each end of each layer.
@@ -51,6 +52,9 @@ pub view Toolbar() {
       <Icon name={icons.mountain}/>"Volcanoes"
     </button>
     <button class="ghost" on.click={@shows_help = true}><Icon name={icons.book_open}/>"Rules"</button>
+    <button class="ghost" on.click={sound.toggle()}>
+      if sound.is_muted { <Icon name={icons.volume_x}/>"Unmute" } else { <Icon name={icons.volume_2}/>"Mute" }
+    </button>
   </div>
   if @shows_help { <Help on.close={@shows_help = false}/> }
   if @shows_atlas { <Atlas on.close={@shows_atlas = false}/> }

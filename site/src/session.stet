@@ -9,6 +9,7 @@ import ./rules/campaign { levels }
 import ./rules/forge { Forge, Puzzle, Recipe }
 import ./rules/game { Game, Score }
 import ./rules/plume { Gust }
+import ./sound
 
 const wild_recipe = Recipe { layers: 5, gusts: 3, max_pockets: 11, min_finale: 5 }
 
@@ -98,14 +99,22 @@ action play_turn() {
   restart if running
 
   @elapsed = 0.0
+  sound.gust()
   var last_frame = await Window.next_frame()
   while @elapsed < replay.end_time(@game) + replay.sunrise_time {
     now = await Window.next_frame()
 
     // A hidden tab gets no frames, and its replay waits for the player to come back.
-    @elapsed += min(now - last_frame, 250.0) / 1000.0
+    advance(min(now - last_frame, 250.0) / 1000.0)
     last_frame = now
   }
 
   @elapsed = long_ago
+}
+
+fn advance(seconds: F64) {
+  (fired_before, was_settled) = (@bolts_fired, @is_settled)
+  @elapsed += seconds
+  if @bolts_fired > fired_before { sound.thunder(@bolts_fired - 1) }
+  if @final_score is not none and not was_settled { sound.sunrise() }
 }
