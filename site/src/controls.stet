@@ -51,9 +51,15 @@ pub view Toolbar() {
     <button class="ghost" on.click={@shows_atlas = true}>
       <Icon name={icons.mountain}/>"Volcanoes"
     </button>
-    <button class="ghost" on.click={@shows_help = true}><Icon name={icons.book_open}/>"Rules"</button>
+    <button class="ghost" on.click={@shows_help = true}>
+      <Icon name={icons.book_open}/>"Rules"
+    </button>
     <button class="ghost" on.click={sound.toggle()}>
-      if sound.is_muted { <Icon name={icons.volume_x}/>"Unmute" } else { <Icon name={icons.volume_2}/>"Mute" }
+      if sound.is_muted {
+        <Icon name={icons.volume_x}/>"Unmute"
+      } else {
+        <Icon name={icons.volume_2}/>"Mute"
+      }
     </button>
   </div>
   if @shows_help { <Help on.close={@shows_help = false}/> }

@@ -17,14 +17,22 @@ pub view Help(on.close) {
     </ul>
     <p>
       "A bolt takes the cheapest path, and pays for every cell on it, both ends included. Two opposite "
-      "pockets supply " <strong>"their two sizes added together"</strong> ", and flash if that's enough."
+      "pockets supply "
+      <strong>"their two sizes added together"</strong>
+      ", and flash if that's enough."
     </p>
     <figure>
-      <Cell kind="positive" label="+3"/><Cell kind="thick" label=""/><Cell kind="negative" label="−2"/>
-      <figcaption>"This costs 1 + 3 + 1, and they supply 3 + 2. It flashes, and leaves +1."</figcaption>
+      <Cell kind="positive" label="+3"/>
+      <Cell kind="thick" label=""/>
+      <Cell kind="negative" label="−2"/>
+      <figcaption>
+        "This costs 1 + 3 + 1, and they supply 3 + 2. It flashes, and leaves +1."
+      </figcaption>
     </figure>
     <p>
-      "A bolt's path is hot at once, and stays so for " <strong>"two more gusts"</strong> ", while the ash "
+      "A bolt's path is hot at once, and stays so for "
+      <strong>"two more gusts"</strong>
+      ", while the ash "
       "blows through it. Use it to chain bolts together, and save the longest chain for last. "
       "Point at any pocket to measure its reach."
     </p>

@@ -3,8 +3,11 @@ import browser
 import ./picture/paint { Pen }
 import ./picture/scene { Scene, Scenery }
 import ./pointer
+import ./rules/reach
 import ./session
 import ./viewport
+
+live close_calls = reach.close_calls(session.game.plume)
 
 fn sharpness() -> F64 { window.device_pixel_ratio.clamp(1.0, 2.0) }
 
@@ -36,6 +39,7 @@ fn paint_frame(pen: Pen, scenery: Scenery) {
     lean: pointer.lean,
     forecast: pointer.forecast,
     probe: pointer.probe,
+    close_calls: @close_calls,
   }
 
   frame.draw(pen, scenery)

@@ -21,7 +21,9 @@ pub fn toggle() { @muting.set(not @is_muted) }
 task follow_muting {
   restart on @is_muted
 
-  if @speaker is some(speaker) { speaker.volume.gain.value = if @is_muted { 0.0 } else { 1.0 } }
+  if @speaker is some(speaker) {
+    speaker.volume.gain.value = if @is_muted { 0.0 } else { 1.0 }
+  }
 }
 
 fn Speaker.new() -> Speaker {
@@ -70,7 +72,8 @@ fn Speaker.rush(self, sweep: (F64, F64), loudness: F64, attack: F64, seconds: F6
 }
 
 fn Speaker.ring(self, semitones: Int, attack: F64, seconds: F64) {
-  tone = OscillatorNode(@context, frequency: 220.0 * (F64(semitones) / 12.0).exp2(), type: :triangle)
+  tone =
+    OscillatorNode(@context, frequency: 220.0 * (F64(semitones) / 12.0).exp2(), type: :triangle)
   @shape(tone, 0.07, attack, seconds)
   tone.start()
   tone.stop(@context.current_time + seconds)

@@ -1,6 +1,6 @@
 // Lightning, and the hot channels that it leaves.
 import browser
-import ../rules/lightning { Flash }
+import ../rules/lightning { Bolt, Flash }
 import ./cells { color_of }
 import ./geometry { Point, ease_out, noise, polar, wobble }
 import ./layout { Layout }
@@ -31,7 +31,7 @@ fn course_of(layout: Layout, path: [Size]) -> List<Point> {
   points
 }
 
-// Thin feelers that branch off a bolt and come to nothing.
+// Thin twigs that branch off a bolt and come to nothing.
 fn draw_twigs(pen: Pen, course: [Point], pitch: F64, seed: Int, brightness: F64) {
   pen.begin_path()
   for at in 4..course.size by 11 {
@@ -108,6 +108,22 @@ pub fn draw_chain(pen: Pen, layout: Layout, strikes: [Strike], afterglow: F64) {
     weight = F64(strike.flash.amount).sqrt() + 1.5 * strike.blaze()
     outline(pen, courses[i])
     stroke(pen, (0.5 + 0.017 * layout.pitch) * weight, white.at(afterglow))
+  }
+}
+
+// Now and then, two pockets that can nearly flash reach for each other, and fall short.
+pub fn draw_feelers(pen: Pen, layout: Layout, bolt: Bolt, seconds: F64) {
+  effort = (1.5 * seconds + 2.4 * F64(bolt.from)).sin()
+  if effort <= 0.0 { return }
+  course = course_of(layout, bolt.path)
+  crackle = (8.0 * seconds).to_int_clamped() % 100
+  length =
+    (F64(course.size) * effort * (0.36 + 0.04 * noise(crackle, 8))).to_int_clamped(2, course.size)
+  for feeler in [course[..length], course.reversed()[..length]] {
+    draw_twigs(pen, feeler, 0.45 * layout.pitch, crackle, 0.4 * effort)
+    outline(pen, feeler)
+    stroke(pen, 0.07 * layout.pitch, arc_light.at(0.2 * effort))
+    stroke(pen, 1.1, white.at(0.65 * effort))
   }
 }
 

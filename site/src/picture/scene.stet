@@ -36,6 +36,7 @@ pub data Scene {
   lean: Lean?,
   forecast: Turn?,
   probe: Bolt?,
+  close_calls: [Bolt],
 }
 
 // The parts that are slow to paint, and that change only with the layout.
@@ -62,7 +63,7 @@ pub fn Scene.draw(self, pen: Pen, scenery: Scenery) {
     pen.global_alpha = 1.0 - daylight
     @draw_ash(pen, scenery)
     @draw_heat(pen)
-    if @forecast is some(turn) { guides.draw_forecast(pen, @layout, turn) }
+    @draw_omens(pen)
     @draw_pockets(pen)
     pen.global_alpha = 1
   }
@@ -131,6 +132,12 @@ fn Scene.draw_heat(self, pen: Pen) {
       }
     }
   }
+}
+
+fn Scene.draw_omens(self, pen: Pen) {
+  if @forecast is some(turn) { guides.draw_forecast(pen, @layout, turn) }
+  if @lean is not none or @is_gentle or @elapsed < replay.end_time(@game) { return }
+  for bolt in @close_calls { bolts.draw_feelers(pen, @layout, bolt, @seconds) }
 }
 
 fn Scene.draw_chain(self, pen: Pen) {

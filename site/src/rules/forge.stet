@@ -18,7 +18,10 @@ pub data Puzzle { plume: Plume, solution: Solution }
 
 // An empty sky, to show until a puzzle is ready.
 pub fn Puzzle.blank(layers: Size) -> Puzzle {
-  Puzzle { plume: read_plume(". ".repeat(layers * columns)), solution: Solution { gusts: [], finale: 0 } }
+  Puzzle {
+    plume: read_plume(". ".repeat(layers * columns)),
+    solution: Solution { gusts: [], finale: 0 },
+  }
 }
 
 data Draft {

@@ -16,6 +16,18 @@ fn easiest_bolt(plume: Plume, from: Size, to: Size) -> Bolt {
   Bolt { from, to, path: survey.path_from(from), cost: survey.cost_from(from) }
 }
 
+// Each positive pocket's nearest miss, where that falls short by only 1.
+pub fn close_calls(plume: Plume) -> List<Bolt> {
+  var bolts = List<Bolt>()
+  for cell, charge in plume.charges {
+    if charge > 0 and nearest_miss(plume, cell) is some(bolt) and shortfall(plume, bolt) == 1 {
+      bolts.push(bolt)
+    }
+  }
+
+  bolts
+}
+
 // Of the bolts that would start or end at a cell, the one that falls short by least.
 pub fn nearest_miss(plume: Plume, cell: Size) -> Bolt? {
   var bolts = List<Bolt>()

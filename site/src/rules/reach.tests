@@ -6,3 +6,7 @@ test "the nearest miss may be a strong pocket that's farther off than a weak one
   expect nearest_miss(row, 0) == Bolt { from: 3, to: 0, path: [3, 2, 1, 0], cost: 4 }
   expect nearest_miss(row, 1) is none
 }
+
+test "only a pair that's short by 1 is a close call" {
+  expect close_calls(read_plume("+1 . -1 . . +1 . . .")).map(bolt => bolt.path) == [[0, 1, 2]]
+}
