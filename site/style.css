@@ -1,6 +1,6 @@
 @import "stet/look";
 
-@palette { color: #ffbe46 }
+@palette { color: #ffbe46; gray: cool }
 
 :root {
   --radius: 12px;

@@ -44,3 +44,8 @@ test "muting is remembered" {
   tab.click("Unmute")
   expect tab.is_visible("Mute")
 }
+
+test "the page survives being clicked at random" {
+  set_time_limit(120s)
+  open_game("/?volcano=3").run_random_steps(40)
+}

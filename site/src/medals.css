@@ -31,6 +31,12 @@
 .result h2 { margin: 0; font-size: clamp(17px, 4.4vw, 23px) }
 .result .medals { justify-content: center; font-size: clamp(12px, 3.1vw, 14px) }
 
+/* A wide card is low enough to leave the crater in view. */
+@media (min-width: 700px) {
+  .result { gap: 4px 32px; justify-items: start; padding: 14px 22px }
+  .result button { grid-area: 1 / 2 / 3; align-self: center }
+}
+
 @keyframes arrive {
   from { opacity: 0 }
 }

@@ -42,7 +42,9 @@ fn aimed_gust() -> Gust? {
 }
 
 pub fn press(event: PointerEvent) {
-  if @drag is not none or event.button != 0 or session.game.plume.is_clear() { return }
+  // Ctrl and a click open a menu on a Mac, and the release is then never reported.
+  if event.button != 0 or event.ctrl or session.game.plume.is_clear() { return }
+  if @drag is some(held) and held.pointer_id != event.id { return }
   point_at(event)
   layer = viewport.layout.layer_at(event.y) else return
   @drag = Drag { pointer_id: event.id, start_x: event.x, lean: Lean { layer, cells: 0.0 } }

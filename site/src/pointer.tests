@@ -83,3 +83,17 @@ test "the player is told once the last pockets are stranded" {
   blow(tab, "3L", patience: 1s)
   expect caption(tab).starts_with("The channels have gone cold")
 }
+
+test "a second finger doesn't disturb a drag" {
+  tab = open_game()
+  layout = layout_of(tab)
+  (from, to, stray) = (layout.center_of(2), layout.center_of(3), layout.center_of(30))
+  tab.finger_down(canvas, from.x, from.y)
+  tab.finger_move(canvas, to.x, to.y)
+  tab.finger_down(canvas, stray.x, stray.y, finger: 2)
+  tab.finger_up(finger: 2)
+  expect figures(tab)[0] == "0 par 1"
+  tab.finger_up()
+  wait(1s)
+  expect figures(tab) == ["1 par 1", "±0", "1 goal 1"]
+}

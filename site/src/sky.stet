@@ -1,8 +1,11 @@
 // The canvas, and the loop that paints it.
 import browser
+import ./picture/cells { signed }
 import ./picture/paint { Pen }
 import ./picture/scene { Scene, Scenery }
 import ./pointer
+import ./rules/grid { columns }
+import ./rules/plume { Plume }
 import ./rules/reach
 import ./session
 import ./viewport
@@ -45,10 +48,26 @@ fn paint_frame(pen: Pen, scenery: Scenery) {
   frame.draw(pen, scenery)
 }
 
+// The picture in words, for a screen reader.
+fn describe(plume: Plume) -> Text {
+  layers = List.filled_by(plume.layer_count(), layer => {
+    words = List.filled_by(columns, column => describe_cell(plume, layer * columns + column))
+    "Layer {layer + 1}: {words.join(", ")}."
+  })
+
+  layers.join(" ")
+}
+
+fn describe_cell(plume: Plume, cell: Size) -> Text {
+  charge = plume.charges[cell]
+  contents = if charge == 0 { Text(plume.ash[cell].name) } else { signed(charge) }
+  if plume.heat[cell] > 0 { "hot {contents}" } else { contents }
+}
+
 pub view Sky() {
   <canvas
     role="img"
-    aria-label="The plume"
+    aria-label={describe(session.game.plume)}
     style.width="{viewport.layout.width}px"
     style.height="{viewport.layout.height}px"
     on.pointerdown={pointer.press(event)}

@@ -34,3 +34,10 @@ test "the final chain stays in the sky, even with reduced motion" {
   blow(tab, "1R 1R", patience: 5s)
   expect drawn_lightning(tab) == [2, 3, 4, 13, 22, 23, 25, 26, 29, 30, 32, 33, 38, 43]
 }
+
+test "the canvas tells a screen reader what it shows" {
+  tab = open_game("/?volcano=4")
+  tab.click("Blow layer 1 right")
+  label = tab.attribute(css("canvas"), "aria-label") else ""
+  expect label.starts_with("Layer 1: thin, hot thin, hot thin, thin, thin, thin, thin, thick, +1.")
+}

@@ -4,7 +4,7 @@ import math { pi }
 import ./clouds { Shading, billow }
 import ./geometry { Point, noise, wobble }
 import ./layout { Layout }
-import ./paint { Pen, disc, glow, lava, rgb }
+import ./paint { Pen, disc, glow, lava, prepaint, rgb, stamp }
 
 const smoke = Shading {
   top: rgb(27, 19, 36),
@@ -16,8 +16,19 @@ const smoke = Shading {
 const puff_count = 90
 const ember_count = 40
 
-pub fn draw_eruption(pen: Pen, layout: Layout, seconds: F64, strength: F64) {
-  draw_column(pen, layout, seconds, strength)
+// The column is made of many copies of this one puff.
+pub fn smoke_puff() -> HTMLCanvasElement {
+  prepaint(128.0, 128.0, 1.0, pen => billow(pen, Point { x: 64.0, y: 64.0 }, 64.0, smoke, 1.0))
+}
+
+pub fn draw_eruption(
+  pen: Pen,
+  layout: Layout,
+  sprite: HTMLCanvasElement,
+  seconds: F64,
+  strength: F64,
+) {
+  draw_column(pen, layout, sprite, seconds, strength)
   rise = layout.height - layout.crater.y
   flicker = 0.8 + 0.06 * (2.3 * seconds).sin() + 0.04 * (5.9 * seconds).sin()
   pen.global_composite_operation = :lighter
@@ -33,7 +44,7 @@ pub fn draw_eruption(pen: Pen, layout: Layout, seconds: F64, strength: F64) {
   pen.global_composite_operation = :source_over
 }
 
-fn draw_column(pen: Pen, layout: Layout, seconds: F64, strength: F64) {
+fn draw_column(pen: Pen, layout: Layout, sprite: HTMLCanvasElement, seconds: F64, strength: F64) {
   mouth = 0.13 * (layout.height - layout.crater.y)
   climb = layout.crater.y - layout.layer_y(layout.layers - 1) + mouth
   for puff in 0..puff_count {
@@ -41,6 +52,9 @@ fn draw_column(pen: Pen, layout: Layout, seconds: F64, strength: F64) {
     spread = 0.9 * mouth + 2.6 * layout.pitch * age.powi(3)
     center = layout.crater + Point { x: wobble(puff, 6) * spread, y: mouth - climb * age }
     opacity = min(1.0, 1.6 * (pi * age).sin()) * (1.0 - 0.5 * age)
-    billow(pen, center, 0.55 * mouth + 0.36 * layout.pitch * age, smoke, strength * opacity)
+    pen.global_alpha = (strength * opacity).clamp(0.0, 1.0)
+    stamp(pen, sprite, center, 1.1 * mouth + 0.72 * layout.pitch * age)
   }
+
+  pen.global_alpha = 1
 }

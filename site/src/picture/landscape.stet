@@ -41,6 +41,9 @@ fn draw_stars(pen: Pen, layout: Layout) {
   for star in 0..(layout.width / 6.0).to_int_clamped(0, 500) {
     depth = noise(star, 2)
     center = Point { x: noise(star, 1) * layout.width, y: depth * layout.crater.y }
+
+    // A star among the figures would look like a decimal point.
+    if center.y < 110.0 and center.x > layout.width - 480.0 { continue }
     disc(pen, center, 0.5 + noise(star, 3).powi(4), white.at(0.7 * (1.0 - depth)))
   }
 }

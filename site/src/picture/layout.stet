@@ -17,7 +17,8 @@ pub fn Layout.new(window_width: Int, window_height: Int, layers: Size) -> Layout
 
   // The title and the figures are above the plume, and the words and buttons are on the mountain.
   top = if width < 700.0 { 124.0 } else { 84.0 }
-  crater = Point { x: width / 2.0, y: height - max(160.0, 0.24 * height) }
+  mountain = max(160.0, height * if height > 1.5 * width { 0.34 } else { 0.24 })
+  crater = Point { x: width / 2.0, y: height - mountain }
   room = crater.y - 0.07 * height - top
   span = layer_spacing * F64(layers - 1)
 

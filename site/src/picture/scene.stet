@@ -43,6 +43,7 @@ pub data Scene {
 pub type Scenery {
   night: HTMLCanvasElement,
   morning: HTMLCanvasElement,
+  smoke: HTMLCanvasElement,
   clouds: List<HTMLCanvasElement>,
 }
 
@@ -52,6 +53,7 @@ pub fn Scenery.new(layout: Layout, sharpness: F64) -> Scenery {
   Scenery {
     night: prepaint(width, height, sharpness, pen => landscape.draw_night(pen, layout)),
     morning: prepaint(width, height, sharpness, pen => landscape.draw_morning(pen, layout)),
+    smoke: eruption.smoke_puff(),
     clouds: List.filled_by(cloud_varieties, variety => clouds.thick_cloud(variety, cloud_pixels)),
   }
 }
@@ -83,7 +85,7 @@ fn Scene.draw_backdrop(self, pen: Pen, scenery: Scenery, daylight: F64) {
     pen.global_alpha = 1
   }
 
-  eruption.draw_eruption(pen, @layout, @seconds, 1.0 - daylight)
+  eruption.draw_eruption(pen, @layout, scenery.smoke, @seconds, 1.0 - daylight)
   landscape.draw_volcano(pen, @layout)
 }
 

@@ -17,7 +17,7 @@ pub fn Level.puzzle(self) -> Puzzle {
 pub const levels: List<Level> = [
   Level {
     name: "Stromboli",
-    advice: "Drag a layer sideways. +3 and −3 supply 6, so they flash once a path of six thin cells joins them.",
+    advice: "Drag a layer of ash sideways to bring the charges closer. +3 and −3 can flash along 6 cells, counting their own.",
     solution: "1R",
     chart: """
       #   .   +3  .   #   #   .   .   #
