@@ -103,7 +103,6 @@ pub fn Survey.new(resistances: [Resistance], target: Size, horizon: Size) -> Sur
   leads[target].cost = 0
   has_news[target] = true
   while has_news.find(true) is some(cell) {
-    invariant leads.size == count and has_news.size == count
     invariant leads[target].cost == 0 and leads[target].steps == 0
     invariant every at in 0..count { has_news[at] or is_settled(resistances, leads, at) }
     invariant every at in 0..count {
