@@ -43,3 +43,12 @@ test "Escape or Undo ends a drag without a gust" {
     expect figures(tab)[0] == gusts
   }
 }
+
+test "a key that's held down blows once" {
+  tab = open_game()
+  for _ in 0..2 { tab.press("down") }
+  tab.key_down("left")
+  for _ in 0..2 { tab.key_repeat("left") }
+  tab.key_up("left")
+  expect figures(tab)[0] == "1 par 1"
+}

@@ -1,5 +1,7 @@
 import test_tabs { BrowserTab, css, wait }
-import ./helpers { blow, caption, color_in, drawn_lightning, figures, layout_of, open_game }
+import ./helpers {
+  blow, caption, color_in, drawn_lightning, drawn_plume, figures, layout_of, open_game,
+}
 
 with test_tabs
 
@@ -32,6 +34,7 @@ test "a long drag is still one gust" {
   tab = open_game()
   hold_drag(tab, 34, 28)
   tab.pointer_up()
+  expect drawn_plume(tab)[3] == ".###..##."
   expect figures(tab)[0] == "1 par 1"
 }
 

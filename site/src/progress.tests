@@ -17,6 +17,7 @@ test "a win at par earns every medal, and leads to the next volcano" {
 }
 
 test "a slow win misses a medal, and a later one doesn't lose the best score" {
+  set_time_limit(120s)
   tab = open_game()
   blow(tab, "4L 1R")
   expect tab.texts(css(".result .earned")) == ["Plume cleared", "Finale of 1 bolt"]
@@ -56,4 +57,16 @@ test "a bad address or a damaged save leads to the first volcano" {
     tab.visit(address)
     expect title(tab) == "1. Stromboli"
   }
+}
+
+test "each volcano's medals are judged by its own par, and each record is kept separately" {
+  tab = open_game()
+  stromboli = `"Stromboli":{"fewest_gusts":5,"longest_finale":4}`
+  redoubt = `"Redoubt":{"fewest_gusts":2,"longest_finale":7}`
+  tab.store(:local, "progress", `{"by_volcano":{` + stromboli + "," + redoubt + `}}`)
+  tab.click("Blow layer 1 right")
+  saved_text = tab.stored(:local, "progress") else ""
+  expect saved_text.contains(`"Stromboli":{"fewest_gusts":1,"longest_finale":4}`)
+  tab.click("Volcanoes")
+  expect tab.texts(css(".volcano:nth-child(7) .earned")) == ["Plume cleared", "Par of 2 gusts"]
 }

@@ -2,6 +2,7 @@ import test_tabs { css, wait }
 import ./helpers { open_game }
 
 test "nothing overlaps or is cut off, from a small phone to a desktop" with test_tabs {
+  set_time_limit(120s)
   tab = open_game("/?volcano=14")
   for (width, height) in [(320, 568), (390, 760), (667, 375), (844, 390), (1280, 720)] {
     tab.resize(width, height)

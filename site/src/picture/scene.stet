@@ -28,6 +28,7 @@ pub data Scene {
   plume: read Plume,
   // Seconds since the last gust.
   elapsed: F64,
+  // How much of a cell the layer had been dragged before that gust.
   head_start: F64,
   // The clock for the smoke and the sparks.
   seconds: F64,
@@ -64,8 +65,9 @@ pub fn Scene.draw(self, pen: Pen, scenery: Scenery) {
   if daylight < 1.0 {
     pen.global_alpha = 1.0 - daylight
     @draw_ash(pen, scenery)
-    @draw_heat(pen)
-    @draw_omens(pen)
+    @draw_hot_cells(pen)
+    @draw_channels(pen)
+    @draw_unfired_bolts(pen)
     @draw_pockets(pen)
     pen.global_alpha = 1
   }
@@ -109,7 +111,7 @@ fn Scene.draw_pockets(self, pen: Pen) {
   }
 }
 
-fn Scene.draw_heat(self, pen: Pen) {
+fn Scene.draw_hot_cells(self, pen: Pen) {
   latest = @game.turns.last() else return
   for cell, heat in @plume.heat {
     if heat == 0 { continue }
@@ -123,7 +125,9 @@ fn Scene.draw_heat(self, pen: Pen) {
 
     bolts.draw_hot_cell(pen, @layout.center_of(cell), @layout.pitch, heat, opacity)
   }
+}
 
+fn Scene.draw_channels(self, pen: Pen) {
   recent = @game.turns[max(0, @game.turns.size - 3)..]
   for i, turn in recent {
     seen = if i == recent.size - 1 { replay.bolts_fired(@game, @elapsed) } else { turn.chain.size }
@@ -136,7 +140,7 @@ fn Scene.draw_heat(self, pen: Pen) {
   }
 }
 
-fn Scene.draw_omens(self, pen: Pen) {
+fn Scene.draw_unfired_bolts(self, pen: Pen) {
   if @forecast is some(turn) { guides.draw_forecast(pen, @layout, turn) }
   if @lean is not none or @is_gentle or @elapsed < replay.end_time(@game) { return }
   for bolt in @close_calls { bolts.draw_feelers(pen, @layout, bolt, @seconds) }

@@ -64,6 +64,7 @@ fn fingerprint(plume: Plume) -> Text {
   text
 }
 
+// The whole search at once, for tests.
 pub fn solve(start: Plume, max_gusts: Size) -> Solution? {
   var search = Search(start, max_gusts)
   while search.step() {}
