@@ -46,6 +46,23 @@ spec fn can_fire(plume: Plume, bolt: Bolt) -> Bool {
     and bolt.cost <= supply(plume, bolt.from, bolt.to)
 }
 
+// No bolt that could strike this pocket should go before `bolt`. The cheaper goes first, then the
+// one whose negative pocket reads first, and then the one whose positive pocket does.
+spec fn has_no_rival_at(plume: Plume, bolt: Bolt, to: Size) -> Bool {
+  every from in 0..plume.cell_count() {
+    every path: List<Size> {
+      if are_opposite(plume, from, to) and is_path(plume.cell_count(), path, from, to) {
+        cost = cost_of(plume.resistances(), path)
+        cost > supply(plume, from, to) or (bolt.cost, bolt.to, bolt.from) <= (cost, to, from)
+      }
+    }
+  }
+}
+
+spec fn fires_first(plume: Plume, bolt: Bolt) -> Bool {
+  every to in 0..plume.cell_count() { has_no_rival_at(plume, bolt, to) }
+}
+
 // A bolt that fired, with the plume just before and after it. Only this file can make one.
 pub type Flash {
   pub readonly bolt: Bolt,
@@ -54,6 +71,7 @@ pub type Flash {
   pub readonly after: Plume,
 }
   claim can_fire(@before, @bolt)
+  claim fires_first(@before, @bolt)
   // It cancels the same whole amount at each end, and changes no other charge and no ash.
   claim @after.ash == @before.ash
   claim @amount == min(@before.charges[@bolt.from], -@before.charges[@bolt.to])
@@ -75,17 +93,18 @@ pub type Flash {
 fn cheapest_bolt_to(plume: Plume, to: Size) -> Bolt? {
   require to < plume.cell_count() and plume.charges[to] < 0
   claim if result is some(bolt) { can_fire(plume, bolt) } else { is_out_of_reach(plume, to) }
+  claim if result is some(bolt) { bolt.to == to and has_no_rival_at(plume, bolt, to) }
 
   // There's no need to look farther than the strongest pocket could reach.
   strongest = plume.charges.max() else 0
   survey = Survey(plume.resistances(), to, strongest - plume.charges[to] + 1)
   var nearest: Size? = none
   for from in 0..plume.cell_count() {
-    invariant if nearest is none {
-      every earlier in 0..from {
-        if are_opposite(plume, earlier, to) {
-          survey.cost_from(earlier) > supply(plume, earlier, to)
-        }
+    invariant every earlier in 0..from {
+      if are_opposite(plume, earlier, to)
+          and survey.cost_from(earlier) <= supply(plume, earlier, to) {
+        nearest is some(best)
+          and (survey.cost_from(best), best) <= (survey.cost_from(earlier), earlier)
       }
     }
 
@@ -106,6 +125,15 @@ pub fn next_flash(plume: Plume) -> Flash? {
 
   var cheapest: Bolt? = none
   for to, charge in plume.charges {
+    invariant if cheapest is some(best) { can_fire(plume, best) and best.to < to }
+    invariant every earlier in 0..to {
+      if cheapest is some(best) {
+        has_no_rival_at(plume, best, earlier)
+      } else {
+        is_out_of_reach(plume, earlier)
+      }
+    }
+
     if charge >= 0 { continue }
     bolt = cheapest_bolt_to(plume, to) else continue
     if cheapest is some(rival) and rival.cost <= bolt.cost { continue }
@@ -116,7 +144,7 @@ pub fn next_flash(plume: Plume) -> Flash? {
 }
 
 fn strike(plume: Plume, take bolt: Bolt) -> Flash {
-  proved require can_fire(plume, bolt)
+  proved require can_fire(plume, bolt) and fires_first(plume, bolt)
   claim result.before == plume
 
   amount = min(plume.charges[bolt.from], -plume.charges[bolt.to])

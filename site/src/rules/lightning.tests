@@ -27,6 +27,25 @@ test "like charges never flash" {
   expect next_flash(read_plume("-9 -9 . . . . . . .")) is none
 }
 
+fn first_bolt(chart: Str) -> (Size, Size)? {
+  next_flash(read_plume(chart)).map(flash => (flash.bolt.from, flash.bolt.to))
+}
+
+test "the cheapest bolt fires first, even if it's longer, weaker or later in reading order" {
+  expect first_bolt("-9 # +2 . . -2 . . .") == (2, 5)
+  expect first_bolt("+9 # -2 . . +2 . . .") == (5, 2)
+}
+
+test "a tie goes to the first negative pocket, and only then to the first positive one" {
+  expect first_bolt("-2 . +1 . -2 . . . .") == (2, 0)
+  expect first_bolt("+2 . -1 . +2 . . . .") == (0, 2)
+  crossed = """
+    +1  .  .  .  .  .  .  . -1
+      -1  .  .  .  .  .  .  . +1
+    """
+  expect first_bolt(crossed) == (17, 8)
+}
+
 test "a second bolt forks from the channel of the first" {
   turn = last_turn(
     """
