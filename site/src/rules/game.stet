@@ -3,14 +3,38 @@ import ./grid
 import ./lightning { Turn, are_opposite, supply, take_turn }
 import ./plume { Gust, Plume }
 
-pub type Game { pub readonly plume: Plume, pub readonly turns: List<Turn> }
+// The plume once the first `count` turns have been played.
+spec fn plume_at(start: Plume, turns: [Turn], count: Size) -> Plume {
+  require count <= turns.size
 
-pub fn Game.new(start: Plume) -> Game { Game { plume: start, turns: [] } }
+  if count == 0 { start } else { turns[count - 1].settled }
+}
+
+pub type Game {
+  pub readonly start: Plume,
+  pub readonly turns: List<Turn>,
+  pub readonly plume: Plume,
+}
+  // Each turn blows the plume that the last one left, and nothing but a turn changes the plume.
+  claim every i, turn in @turns {
+    before = plume_at(@start, @turns, i)
+    turn.gust.layer < before.layer_count() and turn.blown == before.blown(turn.gust)
+  }
+  claim @plume == plume_at(@start, @turns, @turns.size)
+  claim @plume.cell_count() == @start.cell_count() and @plume.charges.sum() == @start.charges.sum()
+
+pub fn Game.new(start: Plume) -> Game {
+  claim result.start == start and result.turns.is_empty()
+
+  Game { start, turns: [], plume: start }
+}
 
 // Returns false if the game is over, or has no such layer.
 pub fn Game.blow(edit self, gust: Gust) -> ignorable Bool {
   claim result == (gust.layer < old @plume.layer_count() and not old @plume.is_clear())
   claim if result { @turns.size == old @turns.size + 1 } else { identical(self, old self) }
+  claim if result { @turns.last()?.gust == gust }
+  claim @start == old @start and @turns[..old @turns.size] == old @turns
   claim @plume.charges.sum() == old @plume.charges.sum()
 
   if gust.layer >= @plume.layer_count() or @plume.is_clear() { return false }
@@ -20,9 +44,27 @@ pub fn Game.blow(edit self, gust: Gust) -> ignorable Bool {
   true
 }
 
+// The game took these gusts in order, and stopped short only if the plume was clear.
+spec fn Game.has_played(self, gusts: [Gust]) -> Bool {
+  @turns.size <= gusts.size
+    and (@turns.size == gusts.size or @plume.is_clear())
+    and (every i, turn in @turns { turn.gust == gusts[i] })
+}
+
 pub fn play(start: Plume, gusts: [Gust]) -> Game {
+  claim result.start == start
+  claim if gusts.all(gust => gust.layer < start.layer_count()) { result.has_played(gusts) }
+
   var game = Game(start)
-  for gust in gusts { game.blow(gust) }
+  for at, gust in gusts {
+    invariant game.start == start
+    invariant if gusts.all(each => each.layer < start.layer_count()) {
+      game.has_played(gusts[..at])
+    }
+
+    game.blow(gust)
+  }
+
   game
 }
 
@@ -30,6 +72,11 @@ pub fn play(start: Plume, gusts: [Gust]) -> Game {
 pub data Score { gusts: Size, finale: Size }
 
 pub fn Game.score(self) -> Score? {
+  claim (result is not none) == (@turns.size > 0 and every charge in @plume.charges { charge == 0 })
+  claim if result is some(score) {
+    score.gusts == @turns.size and score.finale == @turns[@turns.size - 1].chain.size
+  }
+
   if not @plume.is_clear() { return none }
   last = try @turns.last()
   Score { gusts: @turns.size, finale: last.chain.size }

@@ -10,6 +10,12 @@ test "a game has a score once it's clear, and takes no more gusts" {
   expect play(two_apart, read_gusts("2L 1R 1R 1R")).score() == Score { gusts: 2, finale: 1 }
 }
 
+test "a gust on a layer that isn't there is refused, and costs no turn" {
+  var game = Game(two_apart)
+  expect not game.blow(Gust { layer: 2, wind: :left })
+  expect game == Game(two_apart)
+}
+
 test "a medal is earned by matching par" {
   par = Score { gusts: 3, finale: 5 }
   expect Medal.all.all(medal => par.earns(medal, par))

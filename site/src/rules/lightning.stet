@@ -156,8 +156,18 @@ fn strike(plume: Plume, take bolt: Bolt) -> Flash {
 }
 
 // All that follows from one gust. `blown` is the plume before the first bolt, and `settled` is the
-// plume that the next gust will find.
-pub data Turn { gust: Gust, blown: Plume, chain: List<Flash>, settled: Plume }
+// plume that the next gust will find. Only this file can make one.
+pub type Turn {
+  pub readonly gust: Gust,
+  pub readonly blown: Plume,
+  pub readonly chain: List<Flash>,
+  pub readonly settled: Plume,
+}
+  // Each bolt meets the plume that the last one left, and they go on until none can fire.
+  claim every i in 0..@chain.size { @chain[i].before == plume_after(@blown, @chain, i) }
+  claim is_calm(plume_after(@blown, @chain, @chain.size))
+  claim @settled == plume_after(@blown, @chain, @chain.size).cooled()
+  claim @settled.ash == @blown.ash
 
 // The plume once the first `count` bolts of a chain have fired.
 pub fn plume_after(start: Plume, chain: [Flash], count: Size) -> Plume {
@@ -169,14 +179,6 @@ pub fn plume_after(start: Plume, chain: [Flash], count: Size) -> Plume {
 pub fn take_turn(plume: Plume, gust: Gust) -> Turn {
   require gust.layer < plume.layer_count()
   claim result.gust == gust and result.blown == plume.blown(gust)
-
-  // Each bolt meets the plume that the last one left, and they go on until none can fire.
-  claim every i in 0..result.chain.size {
-    result.chain[i].before == plume_after(result.blown, result.chain, i)
-  }
-
-  claim is_calm(plume_after(result.blown, result.chain, result.chain.size))
-  claim result.settled == plume_after(result.blown, result.chain, result.chain.size).cooled()
   claim result.settled.charges.sum() == plume.charges.sum()
 
   blown = plume.blown(gust)
