@@ -36,6 +36,8 @@ pub fn Game.blow(edit self, gust: Gust) -> ignorable Bool {
   claim if result { @turns.last()?.gust == gust }
   claim @start == old @start and @turns[..old @turns.size] == old @turns
   claim @plume.charges.sum() == old @plume.charges.sum()
+  claim terminates
+  claim never panics except ["deep recursion"]
 
   if gust.layer >= @plume.layer_count() or @plume.is_clear() { return false }
   turn = take_turn(@plume, gust)

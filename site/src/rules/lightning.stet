@@ -180,10 +180,14 @@ pub fn take_turn(plume: Plume, gust: Gust) -> Turn {
   require gust.layer < plume.layer_count()
   claim result.gust == gust and result.blown == plume.blown(gust)
   claim result.settled.charges.sum() == plume.charges.sum()
+  claim terminates
+  claim never panics except ["deep recursion"]
 
   blown = plume.blown(gust)
   var chain = List<Flash>(), now = blown
   while next_flash(now) is some(flash) {
+    decreases now.charge_left()
+
     now = flash.after
     chain.push(flash)
   }

@@ -140,6 +140,15 @@ fn model_blow(edit now: Plume, gust: Gust) {
   }
 }
 
+fn compare_turn(edit model: Plume, gust: Gust) {
+  turn = take_turn(model, gust)
+  model_blow(edit model, gust)
+  paths = model_chain(edit model)
+  for cell in 0..model.heat.size { model.heat[cell] = max(model.heat[cell] - 1, 0) }
+  expect turn.chain.map(flash => flash.bolt.path.map(cell => Int(cell))) == paths
+  expect turn.settled == model
+}
+
 test "turns agree with the slow model" (seed: u16) {
   var rng = random.new(seed)
   var model = Plume {
@@ -150,11 +159,12 @@ test "turns agree with the slow model" (seed: u16) {
 
   for _ in 0..5 {
     gust = Gust { layer: rng.below(4), wind: if rng.chance(0.5) { Wind.left } else { Wind.right } }
-    turn = take_turn(model, gust)
-    model_blow(edit model, gust)
-    paths = model_chain(edit model)
-    for cell in 0..36 { model.heat[cell] = max(model.heat[cell] - 1, 0) }
-    expect turn.chain.map(flash => flash.bolt.path.map(cell => Int(cell))) == paths
-    expect turn.settled == model
+    compare_turn(edit model, gust)
   }
+}
+
+test "a turn ends, and agrees with the model, when the tallest plume is charged in every cell" {
+  var model = read_plume("+9 -8 -9 +7 +1 ".repeat(10) + "-1 +9 -9 +1")
+  compare_turn(edit model, Gust { layer: 5, wind: :left })
+  expect model.is_clear()
 }

@@ -1,6 +1,8 @@
 // Finds the path of least resistance between two cells.
 import ./grid { neighbors, touches }
 
+part proofs/route
+
 pub type Resistance = u8
 
 pub spec fn is_path(cell_count: Int, path: [Size], from: Int, to: Int) -> Bool {
@@ -94,8 +96,10 @@ pub type Survey {
 
 // Each cell whose lead has improved offers it to its neighbors, until nothing improves.
 pub fn Survey.new(resistances: [Resistance], target: Size, horizon: Size) -> Survey {
-  require target < resistances.size
+  require target < resistances.size and horizon <= Size.largest() - Resistance.max_value()
   claim result.resistances == resistances and result.target == target and result.horizon == horizon
+  claim terminates
+  claim never panics
 
   count = resistances.size
   var leads = List.filled(count, Lead { cost: horizon, steps: 0, next: target })
@@ -109,14 +113,30 @@ pub fn Survey.new(resistances: [Resistance], target: Size, horizon: Size) -> Sur
       at == target or leads[at].cost >= horizon or is_backed(resistances, leads, at)
     }
 
+    invariant has_no_loops(leads) and every lead in leads { lead.cost <= horizon }
+    decreases (totals(leads).0, totals(leads).1, totals(leads).2, has_news.count(news => news))
+
+    spec before = leads
+    proof one_more_is_nearer(
+      leads,
+      cell,
+      leads[cell].cost + resistances[cell],
+      leads[cell].steps + 1,
+    )
     offer = Lead {
       cost: leads[cell].cost + resistances[cell],
       steps: leads[cell].steps + 1,
       next: cell,
     }
 
+    spec news_before = has_news
     has_news[cell] = false
+    spec other_news = has_news
+    prove other_news.count(news => news) < news_before.count(news => news)
     spread(offer, edit leads, edit has_news)
+    proof totals_fall(before, leads)
+    prove if leads == before { has_news == other_news }
+    proof spreading_makes_no_loop(before, leads, offer)
   }
 
   Survey { resistances, target, horizon, leads }
