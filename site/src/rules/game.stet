@@ -1,6 +1,6 @@
 // One attempt at a plume, and the medals that it can earn.
 import ./grid
-import ./lightning { Turn, are_opposite, supply, take_turn }
+import ./lightning { Turn, are_opposite, strikes, supply, take_turn }
 import ./plume { Gust, Plume }
 
 // The plume once the first `count` turns have been played.
@@ -8,6 +8,10 @@ spec fn plume_at(start: Plume, turns: [Turn], count: Size) -> Plume {
   require count <= turns.size
 
   if count == 0 { start } else { turns[count - 1].settled }
+}
+
+spec fn was_struck(turns: [Turn], cell: Size, turns_ago: Int) -> Bool {
+  0 < turns_ago <= turns.size and strikes(turns[turns.size - turns_ago].chain, cell)
 }
 
 pub type Game {
@@ -22,6 +26,17 @@ pub type Game {
   }
   claim @plume == plume_at(@start, @turns, @turns.size)
   claim @plume.cell_count() == @start.cell_count() and @plume.charges.sum() == @start.charges.sum()
+  // A bolt's channel is hot for the next two gusts, and no longer.
+  claim every cell in 0..@start.cell_count() {
+    @plume.heat[cell]
+      == if was_struck(@turns, cell, 1) {
+        2
+      } else if was_struck(@turns, cell, 2) {
+        1
+      } else {
+        max(@start.heat[cell] - @turns.size, 0)
+      }
+  }
 
 pub fn Game.new(start: Plume) -> Game {
   claim result.start == start and result.turns.is_empty()

@@ -168,6 +168,13 @@ pub type Turn {
   claim is_calm(plume_after(@blown, @chain, @chain.size))
   claim @settled == plume_after(@blown, @chain, @chain.size).cooled()
   claim @settled.ash == @blown.ash
+  claim every cell in 0..@blown.cell_count() {
+    @settled.heat[cell] == if strikes(@chain, cell) { 2 } else { max(@blown.heat[cell] - 1, 0) }
+  }
+
+pub spec fn strikes(chain: [Flash], cell: Size) -> Bool {
+  any flash in chain { flash.bolt.path.has(cell) }
+}
 
 // The plume once the first `count` bolts of a chain have fired.
 pub fn plume_after(start: Plume, chain: [Flash], count: Size) -> Plume {
@@ -186,6 +193,11 @@ pub fn take_turn(plume: Plume, gust: Gust) -> Turn {
   blown = plume.blown(gust)
   var chain = List<Flash>(), now = blown
   while next_flash(now) is some(flash) {
+    invariant now.ash == blown.ash
+    invariant every cell in 0..blown.cell_count() {
+      now.heat[cell] == if strikes(chain, cell) { fresh_heat } else { blown.heat[cell] }
+    }
+
     decreases now.charge_left()
 
     now = flash.after
