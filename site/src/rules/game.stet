@@ -1,7 +1,10 @@
 // One attempt at a plume, and the medals that it can earn.
 import ./grid
-import ./lightning { Turn, are_opposite, strikes, supply, take_turn }
+import ./lightning { Flash, Turn, are_opposite, strikes, supply, take_turn }
 import ./plume { Gust, Plume }
+import ./route { Resistance, cost_of, is_path }
+
+part proofs/game
 
 // The plume once the first `count` turns have been played.
 spec fn plume_at(start: Plume, turns: [Turn], count: Size) -> Plume {
@@ -112,6 +115,8 @@ pub fn Score.earns(self, medal: Medal, par: Score) -> Bool {
 // Whether some pocket can never be canceled, however the wind blows. This spots only the plain
 // case, where nothing is hot and no two pockets could meet even through thin ash.
 pub fn is_stranded(plume: Plume) -> Bool {
+  claim result == (not plume.is_clear() and is_cold_and_apart(plume))
+
   if plume.is_clear() or plume.heat.any(turns => turns > 0) { return false }
   for from, charge in plume.charges {
     if charge <= 0 { continue }
@@ -123,6 +128,25 @@ pub fn is_stranded(plume: Plume) -> Bool {
   }
 
   true
+}
+
+// The warning is never false: no game from a stranded plume has a bolt, however long it goes on.
+pub proof fn stranded_pockets_never_meet(game: Game) {
+  require is_stranded(game.start)
+  claim every turn in game.turns { turn.chain.is_empty() }
+
+  stays_stranded(game, game.turns.size)
+}
+
+spec fn is_cold_and_apart(plume: Plume) -> Bool {
+  (every turns in plume.heat { turns == 0 })
+    and (every from in 0..plume.cell_count() {
+      every to in 0..plume.cell_count() { are_apart(plume, from, to) }
+    })
+}
+
+spec fn are_apart(plume: Plume, from: Size, to: Size) -> Bool {
+  not are_opposite(plume, from, to) or fewest_cells(from, to) > supply(plume, from, to)
 }
 
 // The shortest that any gusts could make a path between two pockets.
