@@ -1,14 +1,13 @@
 import test_tabs { css }
 import ./helpers { drawn_plume, figures, open_game, title }
 
-with test_tabs
-
-test "a wild plume is the same after a reload, and can be cleared at par" {
+test "a wild plume is the same after a reload, and can be cleared at par" with test_tabs {
   set_time_limit(120s)
   tab = open_game()
   tab.click("Volcanoes")
   tab.click("Wild plume")
   expect title(tab).starts_with("Wild plume ")
+  expect tab.address() == title(tab).replace("Wild plume ", "/?wild=")
   first_sight = drawn_plume(tab)
   tab.reload()
   expect drawn_plume(tab) == first_sight
@@ -19,4 +18,18 @@ test "a wild plume is the same after a reload, and can be cleared at par" {
 
   expect figures(tab)[0] == "3 par 3" and tab.is_disabled("Hint")
   expect tab.stored(:local, "progress") is none
+}
+
+test "a shared address gives the plume that it always has" with test_tabs {
+  set_time_limit(120s)
+  tab = open_game("/?wild=99999")
+  expect title(tab) == "Wild plume 99999"
+  expect drawn_plume(tab) == ["+##..####", "#...+#-#.", ".##+###.#", "#+#..#...", "-##.#.##-"]
+  expect figures(tab) == ["0 par 3", "±6", "0 goal 5"]
+}
+
+test "an address names a wild plume only by a number that fits in 32 bits" {
+  expect from_query("2", "0") == Place.wild(0)
+  expect from_query(none, "4294967295") == Place.wild(4294967295)
+  expect from_query(none, each("4294967296", "-1", "1.5", "")) is none
 }

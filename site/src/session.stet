@@ -6,12 +6,10 @@ import ./picture/replay { long_ago }
 import ./place { Place, from_query }
 import ./progress
 import ./rules/campaign { levels }
-import ./rules/forge { Forge, Puzzle, Recipe }
+import ./rules/forge { Forge, Puzzle, wild_recipe }
 import ./rules/game { Game, Score }
 import ./rules/plume { Gust }
 import ./sound
-
-const wild_recipe = Recipe { layers: 5, gusts: 3, max_pockets: 11, min_finale: 5 }
 
 pub var place = Place.volcano(0)
 pub var puzzle = levels[0].puzzle()

@@ -14,6 +14,10 @@ const rounds_per_draft = 10
 
 pub data Recipe { layers: Size, gusts: Size, max_pockets: Size, min_finale: Size }
 
+// A wild plume's address holds only its seed. So a change to this recipe, or to how the forge
+// works, changes the plume behind every link that has been shared.
+pub const wild_recipe = Recipe { layers: 5, gusts: 3, max_pockets: 11, min_finale: 5 }
+
 pub data Puzzle { plume: Plume, solution: Solution }
 
 // An empty sky, to show until a puzzle is ready.
