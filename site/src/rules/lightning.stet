@@ -2,6 +2,8 @@
 import ./plume { Gust, Plume }
 import ./route { Survey, cost_of, is_best_path, is_path }
 
+part proofs/lightning
+
 // A bolt's channel is hot for the rest of its own turn, and for two more.
 const fresh_heat = 3
 
@@ -205,4 +207,16 @@ pub fn take_turn(plume: Plume, gust: Gust) -> Turn {
   }
 
   Turn { gust, blown, chain, settled: now.cooled() }
+}
+
+// The claims on Flash and Turn leave nothing to choose, so ties go the same way each time.
+pub proof fn one_chain_is_lawful(turn: Turn, other: Turn) {
+  require turn.blown == other.blown
+  claim turn.chain == other.chain and turn.settled == other.settled
+
+  count = min(turn.chain.size, other.chain.size)
+  chains_agree(turn, other, count)
+  if turn.chain.get(count) is some(extra) { flashing_is_not_calm(extra) }
+  if other.chain.get(count) is some(extra) { flashing_is_not_calm(extra) }
+  prove turn.chain.size == other.chain.size
 }

@@ -43,6 +43,21 @@ pub spec fn is_best_path(resistances: [Resistance], path: [Size], from: Int, to:
     })
 }
 
+pub proof fn one_path_is_best(
+  resistances: [Resistance],
+  path: List<Size>,
+  other: List<Size>,
+  from: Size,
+  to: Size,
+) {
+  require is_best_path(resistances, path, from, to) and is_best_path(resistances, other, from, to)
+  claim path == other
+
+  prove is_preferred(resistances, path, other) and is_preferred(resistances, other, path)
+
+  one_path_reads_first(path, other)
+}
+
 // The best way that's known from a cell to the target. Its cost leaves out the cell itself.
 data Lead { cost: Size, steps: Size, next: Size }
 

@@ -1,5 +1,12 @@
-// Why a survey always ends, and why none of its numbers can overflow.
+// Why no two paths tie, why a survey always ends, and why none of its numbers can overflow.
 part of route
+
+proof fn one_path_reads_first(path: [Size], other: [Size]) {
+  require path.size == other.size and reads_first(path, other) and reads_first(other, path)
+  claim path == other
+
+  if path.size > 0 { one_path_reads_first(path[1..], other[1..]) }
+}
 
 // This goes down whenever a lead improves, which therefore can't go on forever.
 spec fn totals(leads: [Lead]) -> (Int, Int, Int) {
