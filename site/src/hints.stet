@@ -28,7 +28,7 @@ pub action ask() {
   @hint = :thinking
   var search = Search(session.game.plume, lookahead), pace = Pace()
   while search.step() { await pace.breathe() }
-  @hint = if search.best is some(best) {
+  @hint = if search.best() is some(best) {
     :found(best.gusts[0], best.gusts.size)
   } else {
     :not_found

@@ -48,7 +48,7 @@ pub fn Forge.new(seed: Int, recipe: Recipe) -> Forge {
 pub fn Forge.step(edit self) -> Puzzle? {
   if edit @search is some(search) {
     if search.step() { return none }
-    best = copy search.best
+    best = search.best()
     @search = none
     return @review(best)
   }

@@ -7,7 +7,7 @@ import ./route { Resistance, cost_of, is_path }
 part proofs/game
 
 // The plume once the first `count` turns have been played.
-spec fn plume_at(start: Plume, turns: [Turn], count: Size) -> Plume {
+pub spec fn plume_at(start: Plume, turns: [Turn], count: Size) -> Plume {
   require count <= turns.size
 
   if count == 0 { start } else { turns[count - 1].settled }
@@ -27,6 +27,7 @@ pub type Game {
     before = plume_at(@start, @turns, i)
     turn.gust.layer < before.layer_count() and turn.blown == before.blown(turn.gust)
   }
+  claim every i in 0..@turns.size { not plume_at(@start, @turns, i).is_clear() }
   claim @plume == plume_at(@start, @turns, @turns.size)
   claim @plume.cell_count() == @start.cell_count() and @plume.charges.sum() == @start.charges.sum()
   // A bolt's channel is hot for the next two gusts, and no longer.
@@ -65,7 +66,7 @@ pub fn Game.blow(edit self, gust: Gust) -> ignorable Bool {
 }
 
 // The game took these gusts in order, and stopped short only if the plume was clear.
-spec fn Game.has_played(self, gusts: [Gust]) -> Bool {
+pub spec fn Game.has_played(self, gusts: [Gust]) -> Bool {
   @turns.size <= gusts.size
     and (@turns.size == gusts.size or @plume.is_clear())
     and (every i, turn in @turns { turn.gust == gusts[i] })

@@ -1,6 +1,7 @@
 import random
 import ./chart { read_plume }
-import ./game { Game, is_stranded, play }
+import ./game { is_stranded, play }
+import ./plume { Wind }
 
 // Every score that a game can reach within some more gusts, found by trying them all.
 fn all_scores(so_far: Game, gusts_left: Int) -> List<Score> {
