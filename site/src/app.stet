@@ -3,8 +3,11 @@ import ./caption { Caption }
 import ./controls { Arrows, Toolbar }
 import ./keys
 import ./medals { Result }
+import ./pacing { BrowserStopwatch, Stopwatch }
 import ./session
 import ./sky { Sky }
+
+with Stopwatch = BrowserStopwatch {}
 
 view Page() {
   <main class="dark" on.keydown={keys.press(event)}>

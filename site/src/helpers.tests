@@ -1,4 +1,5 @@
 import test_tabs { BrowserTab, TestColor, css, open_blank_tab, wait }
+import ./pacing { Stopwatch }
 import ./picture/geometry { Point }
 import ./picture/layout { Layout }
 import ./rules/chart { read_gusts }
@@ -14,6 +15,17 @@ pub fn open_game(address: Str = "/") -> BrowserTab {
   tab.visit(address)
   wait(200ms)
   tab
+}
+
+// Each step of a hint's search or of the forge takes this long, so that they last several frames.
+// A click or a key press runs about three frames by itself.
+pub shared type SlowStopwatch { pub per_step: F64, pub now: F64 = 0.0 }
+
+pub SlowStopwatch is Stopwatch {
+  fn milliseconds(edit self) -> F64 {
+    @now += @per_step
+    @now
+  }
 }
 
 pub fn figures(tab: BrowserTab) -> List<Text> { tab.texts(css(".figures dd")) }

@@ -1,5 +1,6 @@
-import test_tabs { css }
-import ./helpers { blow, caption, open_game }
+import test_tabs { css, wait }
+import ./helpers { SlowStopwatch, blow, caption, open_game }
+import ./pacing { Stopwatch }
 
 with test_tabs
 
@@ -29,4 +30,25 @@ test "a hint admits it when it finds no way" {
   blow(tab, "1R 3L 3L", patience: 0s)
   tab.click("Hint")
   expect caption(tab) == "No 4 gusts can clear the plume from here. Try Undo."
+}
+
+test "a slow hint arrives in the end" with Stopwatch = SlowStopwatch { per_step: 2.0 } {
+  tab = open_game("/?volcano=2")
+  blow(tab, "2R 1L", patience: 0s)
+  tab.click("Hint")
+  expect caption(tab) == "Reading the wind…"
+  wait(2s)
+  expect caption(tab).ends_with("in 4 more gusts.")
+}
+
+test "a slow hint is dropped once its plume has gone"
+    with Stopwatch = SlowStopwatch { per_step: 2.0 } {
+  tab = open_game("/?volcano=2")
+  blow(tab, "2R 1L", patience: 0s)
+  tab.click("Hint")
+  expect caption(tab) == "Reading the wind…"
+  tab.click(each("Blow layer 1 left", "Undo", "Restart"))
+  wait(2s)
+  expect caption(tab).starts_with("A cell of thin ash")
+  expect tab.count(css(".hinted")) == 0
 }

@@ -1,5 +1,6 @@
-import test_tabs { css }
-import ./helpers { drawn_plume, figures, open_game, title }
+import test_tabs { css, wait }
+import ./helpers { SlowStopwatch, caption, drawn_plume, figures, open_game, title }
+import ./pacing { Stopwatch }
 
 test "a wild plume is the same after a reload, and can be cleared at par" with test_tabs {
   set_time_limit(120s)
@@ -32,4 +33,27 @@ test "an address names a wild plume only by a number that fits in 32 bits" {
   expect from_query("2", "0") == Place.wild(0)
   expect from_query(none, "4294967295") == Place.wild(4294967295)
   expect from_query(none, each("4294967296", "-1", "1.5", "")) is none
+}
+
+test "a wild plume takes no gusts until it's ready"
+    with test_tabs, Stopwatch = SlowStopwatch { per_step: 1.2 } {
+  set_time_limit(120s)
+  tab = open_game("/?wild=0")
+  for key in ["down", "left", "h", "z"] { tab.press(key) }
+  expect caption(tab) == "The mountain stirs…" and tab.is_disabled("Hint")
+  wait(6s)
+  expect caption(tab).starts_with("Nobody has charted this plume.")
+  expect figures(tab)[0] == "0 par 3" and tab.is_disabled("Undo")
+}
+
+test "a wild plume that's left unfinished never arrives"
+    with test_tabs, Stopwatch = SlowStopwatch { per_step: 1.2 } {
+  set_time_limit(120s)
+  tab = open_game("/?wild=0")
+  tab.click("Volcanoes")
+  expect caption(tab) == "The mountain stirs…"
+  tab.click(css(".volcano:first-child"))
+  wait(6s)
+  expect title(tab) == "1. Stromboli"
+  expect figures(tab) == ["0 par 1", "±3", "0 goal 1"]
 }
