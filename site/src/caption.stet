@@ -36,7 +36,7 @@ fn describe_hint(hint: Hint) -> Text {
       gusts = gusts_left.with_noun("more gust", "more gusts")
       "Blow layer {gust.layer + 1} {gust.wind.name}. You can clear the plume in {gusts}."
     }
-    :not_found => "No {hints.lookahead} gusts can clear the plume from here. Try Undo."
+    :not_found(limit) => "No {limit} gusts can clear the plume from here. Try Undo."
   }
 }
 

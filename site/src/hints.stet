@@ -5,9 +5,9 @@ import ./rules/plume { Gust }
 import ./rules/solver { Search }
 import ./session
 
-pub const lookahead = 4
+const lookahead = 4
 
-pub type Hint = thinking | found(gust: Gust, gusts_left: Size) | not_found
+pub type Hint = thinking | found(gust: Gust, gusts_left: Size) | not_found(limit: Size)
 
 pub var hint: Hint? = none
 
@@ -31,7 +31,7 @@ pub action ask() {
   @hint = if search.best() is some(best) {
     :found(best.gusts[0], best.gusts.size)
   } else {
-    :not_found
+    :not_found(search.limit)
   }
 }
 

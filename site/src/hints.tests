@@ -25,6 +25,29 @@ test "hints lead back from a wrong turn" {
   expect tab.is_disabled("Hint")
 }
 
+test "a hint looks four gusts ahead, and following the hints takes just that many" {
+  tab = open_game("/?volcano=2")
+  blow(tab, "2R 1L", patience: 0s)
+  for gusts_left in ["4 more gusts.", "3 more gusts.", "2 more gusts.", "1 more gust."] {
+    tab.click("Hint")
+    expect caption(tab).ends_with("You can clear the plume in {gusts_left}")
+    tab.click(css(".hinted"))
+  }
+
+  expect tab.is_disabled("Hint")
+}
+
+test "a hint keeps to the known solution only while the player does" {
+  tab = open_game("/?volcano=2")
+  tab.click("Blow layer 2 left")
+  tab.click("Hint")
+  expect caption(tab) == "Blow layer 2 left. You can clear the plume in 1 more gust."
+  tab.click("Undo")
+  tab.click("Blow layer 2 right")
+  tab.click("Hint")
+  expect caption(tab) == "Blow layer 2 left. You can clear the plume in 3 more gusts."
+}
+
 test "a hint admits it when it finds no way" {
   tab = open_game("/?volcano=4")
   blow(tab, "1R 3L 3L", patience: 0s)

@@ -16,6 +16,9 @@ pub var puzzle = levels[0].puzzle()
 pub var game = Game(@puzzle.plume)
 var history = History<Game>.new()
 
+// Par, and a hint that's read from the known solution, are only true of the puzzle's own plume.
+tested claim @game.start == @puzzle.plume
+
 // Seconds since the last gust.
 pub var elapsed = long_ago
 
