@@ -1,6 +1,6 @@
 // Which bolts fire, in what order, and what each one does to the plume.
 import ./plume { Gust, Plume }
-import ./route { Survey, cost_of, is_best_path, is_path }
+import ./route { Resistance, Survey, cost_of, is_best_path, is_path }
 
 part proofs/lightning
 
@@ -169,7 +169,7 @@ pub type Turn {
   claim every i in 0..@chain.size { @chain[i].before == plume_after(@blown, @chain, i) }
   claim is_calm(plume_after(@blown, @chain, @chain.size))
   claim @settled == plume_after(@blown, @chain, @chain.size).cooled()
-  claim @settled.ash == @blown.ash
+  claim is_calm(@settled) and @settled.ash == @blown.ash
   claim every cell in 0..@blown.cell_count() {
     @settled.heat[cell] == if strikes(@chain, cell) { 2 } else { max(@blown.heat[cell] - 1, 0) }
   }
@@ -206,7 +206,9 @@ pub fn take_turn(plume: Plume, gust: Gust) -> Turn {
     chain.push(flash)
   }
 
-  Turn { gust, blown, chain, settled: now.cooled() }
+  settled = now.cooled()
+  proof cooling_keeps_calm(now, settled)
+  Turn { gust, blown, chain, settled }
 }
 
 // The claims on Flash and Turn leave nothing to choose, so ties go the same way each time.

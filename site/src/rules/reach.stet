@@ -8,6 +8,7 @@ pub fn shortfall(plume: Plume, bolt: Bolt) -> Int { bolt.cost - supply(plume, bo
 // The bolt that would join two pockets if they could pay for it.
 fn easiest_bolt(plume: Plume, from: Size, to: Size) -> Bolt {
   require are_opposite(plume, from, to)
+  claim result.from == from and result.to == to
   claim is_best_path(plume.resistances(), result.path, from, to)
   claim result.cost == cost_of(plume.resistances(), result.path)
 
@@ -28,8 +29,20 @@ pub fn close_calls(plume: Plume) -> List<Bolt> {
   bolts
 }
 
+spec fn is_easiest_at(plume: Plume, cell: Size, bolt: Bolt) -> Bool {
+  (bolt.from == cell or bolt.to == cell)
+    and are_opposite(plume, bolt.from, bolt.to)
+    and is_best_path(plume.resistances(), bolt.path, bolt.from, bolt.to)
+    and bolt.cost == cost_of(plume.resistances(), bolt.path)
+}
+
 // Of the bolts that would start or end at a cell, the one that falls short by least.
 pub fn nearest_miss(plume: Plume, cell: Size) -> Bolt? {
+  claim if result is some(bolt) { is_easiest_at(plume, cell, bolt) }
+  claim every other in 0..plume.cell_count() {
+    if are_opposite(plume, cell, other) or are_opposite(plume, other, cell) { result is not none }
+  }
+
   var bolts = List<Bolt>()
   for other in 0..plume.cell_count() {
     if are_opposite(plume, cell, other) { bolts.push(easiest_bolt(plume, cell, other)) }

@@ -1,4 +1,4 @@
-// Why a plume allows only one chain of lightning.
+// Why a plume allows only one chain of lightning, and stays calm once that has ended.
 part of lightning
 
 proof fn one_flash_is_lawful(flash: Flash, other: Flash) {
@@ -26,4 +26,22 @@ proof fn flashing_is_not_calm(flash: Flash) {
   claim not is_calm(flash.before)
 
   prove not is_out_of_reach(flash.before, flash.bolt.to)
+}
+
+proof fn resistance_adds_cost(lower: [Resistance], higher: [Resistance], path: [Size]) {
+  require lower.size == higher.size and every cell in 0..lower.size { lower[cell] <= higher[cell] }
+  claim cost_of(lower, path) <= cost_of(higher, path)
+
+  if path.size > 0 { resistance_adds_cost(lower, higher, path[1..]) }
+}
+
+proof fn cooling_keeps_calm(hot: Plume, cooled: Plume) {
+  require is_calm(hot) and cooled == hot.cooled()
+  claim is_calm(cooled)
+
+  prove every path: List<Size> {
+    cost_of(hot.resistances(), path) <= cost_of(cooled.resistances(), path)
+  } by {
+    resistance_adds_cost(hot.resistances(), cooled.resistances(), path)
+  }
 }
