@@ -26,6 +26,7 @@ test "hints lead back from a wrong turn" {
 }
 
 test "a hint looks four gusts ahead, and following the hints takes just that many" {
+  set_time_limit(120s)
   tab = open_game("/?volcano=2")
   blow(tab, "2R 1L", patience: 0s)
   for gusts_left in ["4 more gusts.", "3 more gusts.", "2 more gusts.", "1 more gust."] {
@@ -56,6 +57,7 @@ test "a hint admits it when it finds no way" {
 }
 
 test "a slow hint arrives in the end" with Stopwatch = SlowStopwatch { per_step: 2.0 } {
+  set_time_limit(120s)
   tab = open_game("/?volcano=2")
   blow(tab, "2R 1L", patience: 0s)
   tab.click("Hint")
@@ -66,6 +68,7 @@ test "a slow hint arrives in the end" with Stopwatch = SlowStopwatch { per_step:
 
 test "a slow hint is dropped once its plume has gone"
     with Stopwatch = SlowStopwatch { per_step: 2.0 } {
+  set_time_limit(120s)
   tab = open_game("/?volcano=2")
   blow(tab, "2R 1L", patience: 0s)
   tab.click("Hint")

@@ -52,3 +52,9 @@ test "a key that's held down blows once" {
   tab.key_up("left")
   expect figures(tab)[0] == "1 par 1"
 }
+
+test "restarting a game that hasn't begun leaves nothing to undo" {
+  tab = open_game()
+  tab.press("r")
+  expect tab.is_disabled("Undo")
+}

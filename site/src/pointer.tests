@@ -30,6 +30,23 @@ test "a held drag forecasts the bolt that letting go then fires" {
   expect drawn_lightning(tab) == [3, 4, 13, 23, 24, 25]
 }
 
+test "a forecast starts from the plume as it is now, and promises no more than will happen" {
+  set_time_limit(120s)
+  tab = open_game("/?volcano=4")
+  for (from, to, forecast) in [
+    (2, 3, "Let go to set off 1 bolt."),
+    (20, 19, "Let go to blow this layer. Nothing will flash yet."),
+    (2, 3, "Let go to set off 1 bolt, and clear the plume!"),
+  ] {
+    hold_drag(tab, from, to)
+    expect caption(tab) == forecast
+    tab.pointer_up()
+  }
+
+  wait(1s)
+  expect figures(tab) == ["3 par 2", "±0", "1 goal 1"]
+}
+
 test "a long drag is still one gust" {
   tab = open_game()
   hold_drag(tab, 34, 28)
@@ -77,6 +94,13 @@ test "pointing at a pocket measures its path, in red where the supply runs out" 
   expect color_in(tab, layout_of(tab), 22, Point { x: 0.11, y: 0.45 }).g == 122
   hover_cell(tab, 23)
   expect caption(tab).starts_with("A cell of thin ash")
+}
+
+test "a pocket is measured from where it has been blown to" {
+  tab = open_game("/?volcano=2")
+  blow(tab, "3R", patience: 1s)
+  hover_cell(tab, 23)
+  expect caption(tab) == "+2 and −2 supply 4, but the easiest path between them costs 6."
 }
 
 test "the player is told once the last pockets are stranded" {

@@ -70,3 +70,23 @@ test "each volcano's medals are judged by its own par, and each record is kept s
   tab.click("Volcanoes")
   expect tab.texts(css(".volcano:nth-child(7) .earned")) == ["Plume cleared", "Par of 2 gusts"]
 }
+
+test "a longer finale is saved, even from a slower win" {
+  tab = open_game("/?volcano=3")
+  tab.store(
+    :local,
+    "progress",
+    `{"by_volcano":{"Sakurajima":{"fewest_gusts":1,"longest_finale":2}}}`,
+  )
+  blow(tab, "1R 1R", patience: 0s)
+  saved_text = tab.stored(:local, "progress") else ""
+  expect saved_text.contains(`"Sakurajima":{"fewest_gusts":1,"longest_finale":3}`)
+}
+
+test "the last volcano leads on to a wild plume" {
+  set_time_limit(120s)
+  tab = open_game("/?volcano=16")
+  blow(tab, "2R 4L 4L", patience: 6s)
+  tab.click("New wild plume")
+  expect title(tab).starts_with("Wild plume ")
+}
