@@ -77,15 +77,7 @@ pub fn play(start: Plume, gusts: [Gust]) -> Game {
   claim if gusts.all(gust => gust.layer < start.layer_count()) { result.has_played(gusts) }
 
   var game = Game(start)
-  for at, gust in gusts {
-    invariant game.start == start
-    invariant if gusts.all(each => each.layer < start.layer_count()) {
-      game.has_played(gusts[..at])
-    }
-
-    game.blow(gust)
-  }
-
+  for gust in gusts { game.blow(gust) }
   game
 }
 

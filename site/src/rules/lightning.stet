@@ -220,5 +220,4 @@ pub proof fn one_chain_is_lawful(turn: Turn, other: Turn) {
   chains_agree(turn, other, count)
   if turn.chain.get(count) is some(extra) { flashing_is_not_calm(extra) }
   if other.chain.get(count) is some(extra) { flashing_is_not_calm(extra) }
-  prove turn.chain.size == other.chain.size
 }

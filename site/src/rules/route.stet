@@ -53,8 +53,6 @@ pub proof fn one_path_is_best(
   require is_best_path(resistances, path, from, to) and is_best_path(resistances, other, from, to)
   claim path == other
 
-  prove is_preferred(resistances, path, other) and is_preferred(resistances, other, path)
-
   one_path_reads_first(path, other)
 }
 
@@ -122,13 +120,19 @@ pub fn Survey.new(resistances: [Resistance], target: Size, horizon: Size) -> Sur
   leads[target].cost = 0
   has_news[target] = true
   while has_news.find(true) is some(cell) {
+    // The Survey's claims hold throughout, except at cells that still have news to pass on.
     invariant leads[target].cost == 0 and leads[target].steps == 0
     invariant every at in 0..count { has_news[at] or is_settled(resistances, leads, at) }
+
+    // A neighbor's lead only ever improves, so one that was backed stays so.
     invariant every at in 0..count {
       at == target or leads[at].cost >= horizon or is_backed(resistances, leads, at)
     }
 
+    // This keeps an offer's numbers from overflowing.
     invariant has_no_loops(leads) and every lead in leads { lead.cost <= horizon }
+
+    // Each pass improves a lead, or else uses up some news.
     decreases (totals(leads).0, totals(leads).1, totals(leads).2, has_news.count(news => news))
 
     spec before = leads
@@ -150,7 +154,6 @@ pub fn Survey.new(resistances: [Resistance], target: Size, horizon: Size) -> Sur
     prove other_news.count(news => news) < news_before.count(news => news)
     spread(offer, edit leads, edit has_news)
     proof totals_fall(before, leads)
-    prove if leads == before { has_news == other_news }
     proof spreading_makes_no_loop(before, leads, offer)
   }
 

@@ -117,7 +117,6 @@ fn Search.try_gust(edit self, position: Position, gust: Gust) {
   proof turn_leads_on(@start, position, turn, gusts)
   spec before = @findings
   @findings.record(shape, turn, gusts)
-  proof recording_keeps_truth(before, @findings, shape, turn, gusts, @start)
   proof recording_keeps_order(before, @findings, shape, turn, gusts, position, @limit)
   proof recording_follows_up(before, @findings, shape, turn, gusts, position, @limit)
 }

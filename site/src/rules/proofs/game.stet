@@ -37,14 +37,6 @@ proof fn comes_from_upwind(plume: Plume, gust: Gust, cell: Size) {
   require gust.layer < plume.layer_count() and cell < plume.cell_count()
   claim 0 <= upwind(gust, cell) < plume.cell_count()
   claim plume.blown(gust).charges[cell] == plume.charges[upwind(gust, cell)]
-
-  prove 0 <= upwind(gust, cell) < plume.cell_count()
-  prove gust.carries(upwind(gust, cell)) == cell
-}
-
-proof fn gust_brings_no_nearer(gust: Gust, from: Size, to: Size, old_from: Size, old_to: Size) {
-  require old_from == upwind(gust, from) and old_to == upwind(gust, to)
-  claim fewest_cells(from, to) == fewest_cells(old_from, old_to)
 }
 
 proof fn gust_leaves_stranded(plume: Plume, gust: Gust, blown: Plume) {
@@ -57,8 +49,9 @@ proof fn gust_leaves_stranded(plume: Plume, gust: Gust, blown: Plume) {
   } by {
     comes_from_upwind(plume, gust, from)
     comes_from_upwind(plume, gust, to)
-    gust_brings_no_nearer(gust, from, to, upwind(gust, from), upwind(gust, to))
-    prove are_apart(plume, upwind(gust, from), upwind(gust, to))
+
+    // Pockets keep to their layers, and two in one layer move together.
+    prove fewest_cells(from, to) == fewest_cells(upwind(gust, from), upwind(gust, to))
   }
 }
 

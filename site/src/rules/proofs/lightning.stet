@@ -6,11 +6,10 @@ proof fn one_flash_is_lawful(flash: Flash, other: Flash) {
   claim flash == other
 
   (plume, bolt, rival) = (flash.before, flash.bolt, other.bolt)
-  prove has_no_rival_at(plume, bolt, rival.to) and has_no_rival_at(plume, rival, bolt.to)
+
+  // Each goes no later than the other, so they join the same two pockets.
   prove bolt.to == rival.to and bolt.from == rival.from
   route.one_path_is_best(plume.resistances(), bolt.path, rival.path, bolt.from, bolt.to)
-  prove flash.after.charges == other.after.charges
-  prove flash.after.heat == other.after.heat
 }
 
 proof fn chains_agree(turn: Turn, other: Turn, count: Size) {
@@ -22,18 +21,7 @@ proof fn chains_agree(turn: Turn, other: Turn, count: Size) {
   one_flash_is_lawful(turn.chain[count - 1], other.chain[count - 1])
 }
 
-proof fn flashing_is_not_calm(flash: Flash) {
-  claim not is_calm(flash.before)
-
-  prove not is_out_of_reach(flash.before, flash.bolt.to)
-}
-
-proof fn resistance_adds_cost(lower: [Resistance], higher: [Resistance], path: [Size]) {
-  require lower.size == higher.size and every cell in 0..lower.size { lower[cell] <= higher[cell] }
-  claim cost_of(lower, path) <= cost_of(higher, path)
-
-  if path.size > 0 { resistance_adds_cost(lower, higher, path[1..]) }
-}
+proof fn flashing_is_not_calm(flash: Flash) { claim not is_calm(flash.before) }
 
 proof fn cooling_keeps_calm(hot: Plume, cooled: Plume) {
   require is_calm(hot) and cooled == hot.cooled()
@@ -41,7 +29,5 @@ proof fn cooling_keeps_calm(hot: Plume, cooled: Plume) {
 
   prove every path: List<Size> {
     cost_of(hot.resistances(), path) <= cost_of(cooled.resistances(), path)
-  } by {
-    resistance_adds_cost(hot.resistances(), cooled.resistances(), path)
   }
 }

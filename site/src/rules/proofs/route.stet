@@ -47,20 +47,7 @@ proof fn one_more_is_nearer(leads: [Lead], cell: Size, cost: Int, steps: Int) {
   require cell < leads.size and is_nearer(leads[cell], cost, steps)
   claim count_nearer(leads, leads[cell].cost, leads[cell].steps) < count_nearer(leads, cost, steps)
 
-  if cell > 0 {
-    one_more_is_nearer(leads[1..], cell - 1, cost, steps)
-  } else {
-    no_fewer_are_nearer(leads[1..], leads[1..], leads[0], cost, steps)
-  }
-}
-
-proof fn no_fewer_are_nearer(before: [Lead], after: [Lead], lead: Lead, cost: Int, steps: Int) {
-  require only_improves(before, after) and (lead.cost, lead.steps) <= (cost, steps)
-  claim count_nearer(before, lead.cost, lead.steps) <= count_nearer(after, cost, steps)
-
-  if before.size > 0 {
-    no_fewer_are_nearer(before[1..], after[1..], lead, cost, steps)
-  }
+  if cell > 0 { one_more_is_nearer(leads[1..], cell - 1, cost, steps) }
 }
 
 proof fn spreading_makes_no_loop(before: [Lead], after: [Lead], offer: Lead) {
@@ -71,7 +58,5 @@ proof fn spreading_makes_no_loop(before: [Lead], after: [Lead], offer: Lead) {
 
   prove every i in 0..after.size {
     after[i].steps <= count_nearer(after, after[i].cost, after[i].steps)
-  } by {
-    no_fewer_are_nearer(before, after, after[i], after[i].cost, after[i].steps)
   }
 }

@@ -65,11 +65,9 @@ proof fn game_takes_the_turn(played: Game, position: Position, turn: Turn, gusts
   claim passes(played, gusts.size, turn.settled)
   claim if played.turns.get(position.gusts.size) is some(taken) { taken.chain == turn.chain }
 
-  prove is_on_the_way(played, played.start, position.gusts)
   prove passes(played, position.gusts.size, position.plume)
 
   if played.turns.get(position.gusts.size) is some(taken) {
-    prove taken.gust == turn.gust
     lightning.one_chain_is_lawful(taken, turn)
   }
 }
@@ -88,8 +86,6 @@ proof fn turn_leads_on(start: Plume, position: Position, turn: Turn, gusts: List
     if played.start == start and played.has_played(gusts) and turn.settled.is_clear() {
       played.score() == Score { gusts: gusts.size, finale: turn.chain.size }
     }
-  } by {
-    game_takes_the_turn(played, position, turn, gusts)
   }
 }
 
@@ -122,19 +118,6 @@ spec fn has_left(before: Findings, after: Findings) -> Bool {
   not before.waiting.is_empty()
     and after.waiting.items() == before.waiting.items()[1..]
     and identical(after, Findings { ..before, waiting: after.waiting })
-}
-
-proof fn recording_keeps_truth(
-  before: Findings,
-  after: Findings,
-  shape: Text,
-  turn: Turn,
-  gusts: List<Gust>,
-  start: Plume,
-) {
-  require is_recorded(before, after, shape, turn, gusts)
-  require before.are_true_of(start) and turn_is_true_of(start, turn, gusts)
-  claim after.are_true_of(start)
 }
 
 // The search goes breadth first, so nothing that it has found is more than one gust past any
@@ -261,8 +244,6 @@ proof fn leaving_loses_nothing(before: Findings, after: Findings, position: Posi
   require before.is_next(position) and before.has_tried_all(position.plume, position.gusts.size)
   require before.are_followed_up() and has_left(before, after)
   claim after.keeps_plumes(before) and after.are_followed_up()
-
-  prove after.keeps_plumes(before)
 }
 
 proof fn tried_turn_is_followed(findings: Findings, turn: Turn, count: Size) {
@@ -271,14 +252,7 @@ proof fn tried_turn_is_followed(findings: Findings, turn: Turn, count: Size) {
 
   prove every fewest in 0..count + 1 {
     if findings.has_followed(turn, fewest) { findings.has_followed(turn, count) }
-  } by {
-    more_gusts_add_nothing(findings, turn, fewest, count)
   }
-}
-
-proof fn more_gusts_add_nothing(findings: Findings, turn: Turn, fewest: Size, count: Size) {
-  require findings.has_followed(turn, fewest) and fewest <= count
-  claim findings.has_followed(turn, count)
 }
 
 proof fn each_turn_is_followed(search: Search, played: Game, count: Size) {
@@ -296,8 +270,6 @@ proof fn each_turn_is_followed(search: Search, played: Game, count: Size) {
 proof fn wind_alone_clears_nothing(played: Game) {
   require played.score() is not none
   claim played.turns[played.turns.size - 1].chain.size > 0
-
-  prove not played.turns[played.turns.size - 1].blown.is_clear()
 }
 
 proof fn nothing_is_missed(search: Search) {
