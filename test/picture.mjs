@@ -1,25 +1,59 @@
 #!/usr/bin/env node
-// A browser wipes every canvas when its graphics are reset, and the page has to paint them again.
+// The page keeps scenery that it has painted once. Whatever happens to the browser, the picture has
+// to end up the same as one that was painted afresh for that game and that window.
 import { eventually, inChromium } from "./support/chromium.mjs";
 
 const picture = tab => tab.run(() => document.querySelector("canvas").toDataURL());
 
-async function resetGraphics(tab) {
+// This wipes every canvas and resets its pen, as a driver's crash would. `around` is given the crash
+// to run, so that it can do something just before or after.
+async function resetGraphics(tab, around = crash => crash()) {
   await tab.run(() => {
     window.isRestored = false;
     document.querySelector("canvas").oncontextrestored = () => (window.isRestored = true);
   });
-  await tab.sendToBrowser("Browser.crashGpuProcess");
+  await around(() => tab.sendToBrowser("Browser.crashGpuProcess"));
   await eventually("the canvas is restored", () => tab.run(() => window.isRestored));
 }
 
-await inChromium(async tab => {
-  // With reduced motion, every frame is the same.
-  const features = [{ name: "prefers-reduced-motion", value: "reduce" }];
-  await tab.send("Emulation.setEmulatedMedia", { features });
-  await tab.resize(400, 560, 2);
-  await tab.visit("/?volcano=6");
-  const before = await picture(tab);
-  await resetGraphics(tab);
-  await eventually("the picture is as it was", async () => (await picture(tab)) === before);
-});
+async function whileHidden(tab, steps) {
+  const { targetId } = await tab.sendToBrowser("Target.createTarget", { url: "about:blank" });
+  await eventually("the tab is hidden", () => tab.run(() => document.hidden));
+  await steps();
+  await tab.sendToBrowser("Target.closeTarget", { targetId });
+  await tab.send("Page.bringToFront");
+}
+
+const usualWindow = [400, 560, 2];
+
+async function resizeAndReturn(tab, ...size) {
+  await tab.resize(...size);
+  await tab.resize(...usualWindow);
+}
+
+const upsets = {
+  "a reset": tab => resetGraphics(tab),
+  "two resets": tab => resetGraphics(tab).then(tab.drawFrames).then(() => resetGraphics(tab)),
+  "a reset in the background": tab => resetGraphics(tab, crash => whileHidden(tab, crash)),
+  "a resize during a reset": tab =>
+    resetGraphics(tab, crash => crash().then(() => resizeAndReturn(tab, 720, 540, 2))),
+  "another size": tab => resizeAndReturn(tab, 720, 540, 2),
+  "another pixel ratio": tab => resizeAndReturn(tab, 400, 560, 1),
+};
+
+for (const [name, upset] of Object.entries(upsets)) {
+  await inChromium(async tab => {
+    // With reduced motion, every frame is the same.
+    const features = [{ name: "prefers-reduced-motion", value: "reduce" }];
+    await tab.send("Emulation.setEmulatedMedia", { features });
+    await tab.resize(...usualWindow);
+    await tab.visit("/?volcano=6");
+    const fresh = await picture(tab);
+    await upset(tab);
+    await tab.drawFrames();
+    await eventually(`the picture is back after ${name}`, async () => (await picture(tab)) === fresh);
+  }).catch(error => {
+    console.error(`${name}: ${error.message}`);
+    process.exitCode = 1;
+  });
+}

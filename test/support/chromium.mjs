@@ -27,6 +27,7 @@ export async function inChromium(steps) {
   const flags = ["--headless", "--no-sandbox", "--disable-gpu", "--remote-debugging-pipe"];
   const browser = spawn(findChromium(), [...flags, `--user-data-dir=${profile}`], {
     stdio: ["ignore", "ignore", "ignore", "pipe", "pipe"],
+    detached: true,
   });
   const exited = once(browser, "exit");
   const timedOut = sleep(timeLimit, null, { ref: false }).then(() => {
@@ -36,7 +37,8 @@ export async function inChromium(steps) {
     const origin = `http://127.0.0.1:${server.address().port}`;
     await Promise.race([openTab(connect(browser), origin).then(steps), timedOut]);
   } finally {
-    browser.kill();
+    // Its helpers share its process group, and would otherwise go on writing to the profile.
+    process.kill(-browser.pid, "SIGKILL");
     await exited;
     server.close();
     rmSync(profile, { recursive: true, force: true, maxRetries: 20 });
