@@ -12,17 +12,21 @@ import ./viewport
 
 live close_calls = reach.close_calls(session.game.plume)
 
+// A reset of the browser's graphics wipes the scenery, and puts the pen back to its first scale.
+var graphics_resets = 0
+
 fn sharpness() -> F64 { window.device_pixel_ratio.clamp(1.0, 2.0) }
 
 fn keep_painted(canvas: HTMLCanvasElement) {
   pen = canvas.get_context("2d") else return
+  canvas.on_contextrestored(_ => @graphics_resets += 1)
   loop {
-    (layout, scale) = (viewport.layout, sharpness())
+    (layout, scale, resets) = (viewport.layout, sharpness(), @graphics_resets)
     canvas.width = (layout.width * scale).round()
     canvas.height = (layout.height * scale).round()
     pen.scale(scale, scale)
     scenery = Scenery(layout, scale)
-    while viewport.layout == layout and sharpness() == scale {
+    while viewport.layout == layout and sharpness() == scale and @graphics_resets == resets {
       paint_frame(pen, scenery)
       _ = await Window.next_frame()
     }
