@@ -18,3 +18,12 @@ test "nothing overlaps or is cut off, from a small phone to a desktop" with test
     }
   }
 }
+
+test "a window that's too narrow for the plume scrolls to the last arrow" with test_tabs {
+  tab = open_game("/?volcano=14")
+  tab.resize(260, 640)
+  wait(200ms)
+  tab.scroll_by(css(".caption"), 100.0, 0.0)
+  arrow = tab.bounding_box("Blow layer 2 right")
+  expect arrow.x + arrow.width <= 260.0
+}
