@@ -1,16 +1,24 @@
 // Lightning in the Ash: a puzzle about steering lightning through a volcano's plume.
+import browser
 import ./caption { Caption }
 import ./controls { Arrows, Toolbar }
 import ./keys
 import ./medals { Result }
 import ./pacing { BrowserStopwatch, Stopwatch }
+import ./picture/layout { least_width }
 import ./session
 import ./sky { Sky }
+import ./viewport
 
 with Stopwatch = BrowserStopwatch {}
 
 view Page() {
-  <main class="dark" on.keydown={keys.press(event)}>
+  <main
+    class="dark"
+    style.min-width="{least_width}px"
+    on.keydown={keys.press(event)}
+    on.mount={viewport.follow_width(element)}
+  >
     <Sky/>
     <header>
       <hgroup><h1>"Lightning in the Ash"</h1><p class="place">{session.place.title()}</p></hgroup>

@@ -1,14 +1,21 @@
 // The layout that fits the window as it is now.
+import browser
 import ./picture/layout { Layout }
 import ./session
 
-var window_size = Window.size()
+var width = Window.size().0
+var height = Window.size().1
 
-pub live layout = Layout(@window_size.0, @window_size.1, session.puzzle.plume.layer_count())
+pub live layout = Layout(@width, @height, session.puzzle.plume.layer_count())
 
-task follow_window {
+// The window's own width would include a scroll bar, so this measures the page.
+pub fn follow_width(page: HTMLElement) {
+  ResizeObserver(_ => @width = page.client_width).observe(page)
+}
+
+task follow_height {
   loop {
     await Window.wait_for(["resize"])
-    @window_size = Window.size()
+    @height = Window.size().1
   }
 }

@@ -6,14 +6,17 @@ import ./geometry { Point }
 // The distance between two layers of a honeycomb, in cell widths.
 const layer_spacing = 0.866
 
+// A window that's smaller than this scrolls.
+pub const least_width = 300
+const least_height = 520
+
 // `pitch` is the width of a cell, `origin` is the middle of the first, and `crater` is the middle
 // of the volcano's rim.
 pub data Layout { width: F64, height: F64, layers: Size, pitch: F64, origin: Point, crater: Point }
 
 pub fn Layout.new(window_width: Int, window_height: Int, layers: Size) -> Layout {
-  // A window that's smaller than this scrolls.
-  width = F64(max(window_width, 300))
-  height = F64(max(window_height, 520))
+  width = F64(max(window_width, least_width))
+  height = F64(max(window_height, least_height))
 
   // The title and the figures are above the plume, and the words and buttons are on the mountain.
   top = if width < 700.0 { 124.0 } else { 84.0 }
