@@ -1,5 +1,5 @@
 import test_tabs { css, wait }
-import ./helpers { figures, layout_of, open_game, title }
+import ./helpers { caption, figures, layout_of, open_game, title }
 
 with test_tabs
 
@@ -57,4 +57,12 @@ test "restarting a game that hasn't begun leaves nothing to undo" {
   tab = open_game()
   tab.press("r")
   expect tab.is_disabled("Undo")
+}
+
+test "a pocket can be measured by keys alone" {
+  tab = open_game("/?volcano=2")
+  tab.press("m")
+  expect caption(tab) == "+2 and −2 supply 4, but the easiest path between them costs 5."
+  tab.press("escape")
+  expect caption(tab).starts_with("A cell of thin ash")
 }
