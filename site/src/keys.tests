@@ -1,5 +1,8 @@
 import test_tabs { css, wait }
-import ./helpers { caption, figures, layout_of, open_game, title }
+import ./helpers { blow, caption, figures, layout_of, open_game, title }
+import ./rules/campaign { levels }
+import ./rules/chart { read_gusts }
+import ./rules/game { play }
 
 with test_tabs
 
@@ -65,4 +68,26 @@ test "a pocket can be measured by keys alone" {
   expect caption(tab) == "+2 and −2 supply 4, but the easiest path between them costs 5."
   tab.press("escape")
   expect caption(tab).starts_with("A cell of thin ash")
+}
+
+test "the keys measure just what the pointer does, pocket by pocket, and then go round again" {
+  set_time_limit(120s)
+  (volcano, gusts) = each((4, "1R"), (5, ""), (5, "1L 1L 1L 1L"), (8, "1R"))
+  tab = open_game("/?volcano={volcano}")
+  blow(tab, gusts)
+  plume = play(levels[volcano - 1].puzzle().plume, read_gusts(gusts)).plume
+  var pointed = List<Text>()
+  for cell, charge in plume.charges {
+    if charge == 0 { continue }
+    center = layout_of(tab).center_of(cell)
+    tab.point_at(css("canvas"), center.x, center.y)
+    pointed.push(caption(tab))
+  }
+
+  expect pointed.size >= 2 and pointed.all(words => words.contains("the easiest path"))
+  tab.press("escape")
+  for words in pointed + [pointed[0]] {
+    tab.press("m")
+    expect caption(tab) == words
+  }
 }
