@@ -34,7 +34,7 @@ pub view Help(on.close) {
       <strong>"two more gusts"</strong>
       ", while the ash "
       "blows through it. Use it to chain bolts together, and save the longest chain for last. "
-      "Point at any pocket to measure its reach."
+      "Point at any pocket, or press M, to measure its reach."
     </p>
     <details>
       <summary>"Keys"</summary>

@@ -5,7 +5,7 @@ import ./pointer
 import ./rules/plume { Gust, Wind }
 import ./session
 
-pub type Order = move(layers: Int) | blow(wind: Wind) | undo | start_over | hint | let_go
+pub type Order = move(layers: Int) | blow(wind: Wind) | undo | start_over | hint | measure | let_go
 
 pub const commands: List<Command<Order>> = [
   Command { id: :move(-1), label: "Choose the layer above", keys: "up" },
@@ -15,7 +15,8 @@ pub const commands: List<Command<Order>> = [
   Command { id: :undo, label: "Undo", keys: "z" },
   Command { id: :start_over, label: "Restart", keys: "r" },
   Command { id: :hint, label: "Hint", keys: "h" },
-  Command { id: :let_go, label: "Cancel a drag", keys: "escape" },
+  Command { id: :measure, label: "Measure the next pocket", keys: "m" },
+  Command { id: :let_go, label: "Cancel a drag, or stop measuring", keys: "escape" },
 ]
 
 var listener = Listener()
@@ -35,6 +36,7 @@ pub fn press(event: KeyEvent) {
     :undo => session.take_back()
     :start_over => session.start_over()
     :hint => hints.ask()
+    :measure => pointer.point_at_next_pocket()
     :let_go => pointer.cancel()
   }
 }

@@ -84,6 +84,17 @@ fn point_at(event: PointerEvent) {
   @pointed_cell = viewport.layout.cell_at(Point { x: event.x, y: event.y })
 }
 
+// This is the keyboard's way to point. It takes the pockets in reading order, and then starts again.
+pub fn point_at_next_pocket() {
+  var pockets = List<Size>()
+  for cell, charge in session.game.plume.charges {
+    if charge != 0 { pockets.push(cell) }
+  }
+
+  last = @pointed_cell else -1
+  @pointed_cell = pockets.first_where(cell => cell > last) else pockets.first()
+}
+
 // A drag is aimed at one plume, so it ends if something else changes that plume.
 task cancel_on_change {
   restart on session.game

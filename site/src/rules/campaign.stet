@@ -73,7 +73,7 @@ pub const levels: List<Level> = [
   },
   Level {
     name: "Taal",
-    advice: "Point at a pocket to see how near it is to flashing.",
+    advice: "Point at a pocket, or press M, to see how near it is to flashing.",
     solution: "4R 3R",
     chart: """
       +3  +3  #   #   .   .   .   -3  .
