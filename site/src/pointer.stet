@@ -84,7 +84,8 @@ fn point_at(event: PointerEvent) {
   @pointed_cell = viewport.layout.cell_at(Point { x: event.x, y: event.y })
 }
 
-// This is the keyboard's way to point. It takes the pockets in reading order, and then starts again.
+// This is the keyboard's way to point. It takes the pockets in reading order, and then starts
+// again.
 pub fn point_at_next_pocket() {
   var pockets = List<Size>()
   for cell, charge in session.game.plume.charges {
