@@ -5,9 +5,9 @@ import random { Rng }
 import ./chart { read_plume }
 import ./game { play }
 import ./grid { columns }
-import ./lightning { next_flash }
+import ./lightning { is_calm, next_flash }
 import ./plume { Ash, Charge, Gust, Heat, Plume, Wind }
-import ./solver { Search, Solution }
+import ./solver { Search, Solution, is_unbeaten }
 
 const changes_per_round = 250
 const rounds_per_draft = 10
@@ -28,6 +28,17 @@ pub fn Puzzle.blank(layers: Size) -> Puzzle {
   }
 }
 
+// No bolt is waiting to fire, the solution clears the plume, and no game beats it.
+spec fn Puzzle.is_fair(self) -> Bool {
+  is_calm(@plume)
+    and @solution.clears(@plume)
+    and is_unbeaten(@solution, @plume, @solution.gusts.size)
+}
+
+spec fn Puzzle.meets(self, recipe: Recipe) -> Bool {
+  @solution.gusts.size == recipe.gusts and @solution.finale >= recipe.min_finale
+}
+
 data Draft {
   plume: Plume,
   script: List<Gust>,
@@ -37,8 +48,14 @@ data Draft {
 
 // A forge works a step at a time, so that a page can draw between the steps.
 pub type Forge { recipe: Recipe, rng: Rng, draft: Draft, changes: Int = 0, search: Search? = none }
+  claim is_calm(@draft.plume)
+  claim if @search is some(search) {
+    search.start == @draft.plume and search.limit == @recipe.gusts
+  }
 
 pub fn Forge.new(seed: Int, recipe: Recipe) -> Forge {
+  claim result.recipe == recipe
+
   var rng = random.new(seed)
   draft = empty_draft(recipe, edit rng)
   Forge { recipe, rng, draft }
@@ -46,6 +63,9 @@ pub fn Forge.new(seed: Int, recipe: Recipe) -> Forge {
 
 // Returns the puzzle once it's ready.
 pub fn Forge.step(edit self) -> Puzzle? {
+  claim @recipe == old @recipe
+  claim if result is some(puzzle) { puzzle.is_fair() and puzzle.meets(@recipe) }
+
   if edit @search is some(search) {
     if search.step() { return none }
     best = search.best()
@@ -60,6 +80,8 @@ pub fn Forge.step(edit self) -> Puzzle? {
 }
 
 fn Forge.review(edit self, best: Solution?) -> Puzzle? {
+  proved require @search is none
+
   if best is some(solution) {
     if solution.gusts.size < @recipe.gusts {
       @draft.shortcuts.push(solution.gusts)
@@ -77,6 +99,8 @@ fn Forge.review(edit self, best: Solution?) -> Puzzle? {
 }
 
 fn Forge.try_change(edit self) {
+  proved require @search is none
+
   changed = change(@draft.plume, edit @rng) else return
   if changed.charges.count(charge => charge != 0) > @recipe.max_pockets { return }
   merit = @draft.merit_of(changed) else return
