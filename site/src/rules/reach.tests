@@ -10,3 +10,8 @@ test "the nearest miss may be a strong pocket that's farther off than a weak one
 test "only a pair that's short by 1 is a close call" {
   expect close_calls(read_plume("+1 . -1 . . +1 . . .")).map(bolt => bolt.path) == [[0, 1, 2]]
 }
+
+test "of two misses that are as near, the probe shows the one whose other pocket reads first" {
+  expect nearest_miss(read_plume("-1 . . +1 . . -1 . ."), 3)?.to == 0
+  expect nearest_miss(read_plume("+1 . . -1 . . +1 . ."), 3)?.from == 0
+}
