@@ -81,3 +81,9 @@ test "the first sixteen wild plumes never change, and nor do their pars" {
   number = each(0..first_checksums.size)
   expect checksum(forged(number, wild_recipe)) == first_checksums[number]
 }
+
+// None of the plumes above would notice if the penalty for a shortcut fell from 40 to 35.
+test "wild plume 40 never changes" {
+  set_time_limit(120s)
+  expect checksum(forged(40, wild_recipe)) == 0x730979dd
+}
