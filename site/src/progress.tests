@@ -90,3 +90,26 @@ test "the last volcano leads on to a wild plume" {
   tab.click("New wild plume")
   expect title(tab).starts_with("Wild plume ")
 }
+
+test "wins in two tabs are both kept" {
+  set_time_limit(120s)
+  (first, second) = (open_game("/?volcano=1"), open_game("/?volcano=2"))
+  blow(second, "2L", patience: 0s)
+  blow(first, "1R", patience: 0s)
+  blow(second, "2L", patience: 0s)
+  first.visit("/")
+  expect title(first) == "3. Sakurajima"
+}
+
+test "a win that couldn't be saved is reported, and is saved with the next one" {
+  set_time_limit(120s)
+  tab = open_game()
+  tab.set_storage_full(true)
+  blow(tab, "1R")
+  expect tab.has_text(css("body"), "couldn't be saved")
+  tab.set_storage_full(false)
+  tab.click("Next volcano")
+  blow(tab, "2L 2L", patience: 0s)
+  tab.visit("/")
+  expect title(tab) == "3. Sakurajima"
+}

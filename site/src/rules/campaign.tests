@@ -13,3 +13,15 @@ test "no level can be cleared in fewer gusts than par, or at par with a longer f
   par = puzzle.solution.score()
   expect solve(puzzle.plume, par.gusts).map(best => best.score()) == par
 }
+
+// Medals are saved under a volcano's name. Renaming one would lose them, and two volcanoes with one
+// name would share them.
+test "every volcano keeps its name, and has it to itself" {
+  names = levels.map(level => level.name)
+  expect Set.of(names).size == names.size
+  released = """
+    Stromboli, Etna, Sakurajima, Hekla, Colima, Taal, Redoubt, Merapi, Ruapehu, Calbuco,
+    Eyjafjallajökull, Vesuvius, Pinatubo, Krakatau, Tambora, Hunga Tonga
+    """
+  for name in released.split(',') { expect names.has(name.trim()) }
+}
