@@ -124,3 +124,16 @@ test "a second finger doesn't disturb a drag" {
   wait(1s)
   expect figures(tab) == ["1 par 1", "±0", "1 goal 1"]
 }
+
+test "a drag that's interrupted is dropped, and the next finger can drag" {
+  tab = open_game()
+  (from, to) = (layout_of(tab).center_of(2), layout_of(tab).center_of(3))
+  tab.finger_down(canvas, from.x, from.y)
+  tab.finger_move(canvas, to.x, to.y)
+  tab.cancel_touch()
+  expect figures(tab)[0] == "0 par 1" and caption(tab).starts_with("Drag a layer")
+  tab.finger_down(canvas, from.x, from.y, finger: 2)
+  tab.finger_move(canvas, to.x, to.y, finger: 2)
+  tab.finger_up(finger: 2)
+  expect figures(tab)[0] == "1 par 1"
+}
