@@ -218,6 +218,10 @@ pub proof fn one_chain_is_lawful(turn: Turn, other: Turn) {
 
   count = min(turn.chain.size, other.chain.size)
   chains_agree(turn, other, count)
+
+  // Neither chain can go on from where the other found the plume calm.
   if turn.chain.get(count) is some(extra) { flashing_is_not_calm(extra) }
+
+  // The same holds with the two swapped.
   if other.chain.get(count) is some(extra) { flashing_is_not_calm(extra) }
 }

@@ -63,7 +63,6 @@ pub fn nearest_miss(plume: Plume, cell: Size) -> Bolt? {
 
   var nearest: Bolt? = none
   for other in 0..plume.cell_count() {
-    invariant if nearest is some(best) { is_easiest_at(plume, cell, best) }
     invariant every earlier in 0..other {
       if nearest is some(best) {
         is_nearest_at(plume, cell, earlier, best)

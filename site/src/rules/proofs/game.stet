@@ -48,6 +48,8 @@ proof fn gust_leaves_stranded(plume: Plume, gust: Gust, blown: Plume) {
     every to in 0..blown.cell_count() { are_apart(blown, from, to) }
   } by {
     comes_from_upwind(plume, gust, from)
+
+    // Both ends were there before the gust, and were apart then.
     comes_from_upwind(plume, gust, to)
 
     // Pockets keep to their layers, and two in one layer move together.
