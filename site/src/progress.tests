@@ -1,4 +1,4 @@
-import test_tabs { css, wait }
+import test_tabs { BrowserTab, css, wait }
 import ./helpers { blow, figures, open_game, title }
 
 with test_tabs
@@ -112,4 +112,29 @@ test "a win that couldn't be saved is reported, and is saved with the next one" 
   blow(tab, "2L 2L", patience: 0s)
   tab.visit("/")
   expect title(tab) == "3. Sakurajima"
+}
+
+fn medals_listed(tab: BrowserTab) -> Int {
+  tab.click("Volcanoes")
+  count = tab.count(css(".volcano .earned"))
+  tab.click("Close")
+  count
+}
+
+test "a damaged record costs only its own medals, until that volcano is won again" {
+  set_time_limit(120s)
+  tab = open_game()
+  etna = `"Etna":{"fewest_gusts":2,"longest_finale":1}`
+  sakurajima = `"Sakurajima":{"fewest_gusts":"two","longest_finale":3}`
+  hekla = `"Hekla":{"fewest_gusts":2,"longest_finale":1}`
+  tab.store(:local, "progress", `{"by_volcano":{` + "{etna},{sakurajima},{hekla}" + `}}`)
+  if each(true, false) { tab.reload() }
+  expect medals_listed(tab) == 6
+  blow(tab, "1R", patience: 0s)
+  tab.reload()
+  expect medals_listed(tab) == 9
+  tab.visit("/")
+  expect title(tab) == "3. Sakurajima"
+  blow(tab, "1R 1R", patience: 0s)
+  expect medals_listed(tab) == 12
 }
