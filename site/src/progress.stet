@@ -11,7 +11,9 @@ Best is Json
 data Progress { by_volcano: Map<Text, Best> = Map() }
 Progress is Json
 
-live saved = storage.slot("progress", Progress {})
+live saved = storage.slot("progress", Progress {}, from_text: read_progress)
+
+fn read_progress(text: Str) -> Progress? { json.try_decode<Progress>(text) }
 
 pub fn best_at(index: Size) -> Score? {
   best = try @saved.value.by_volcano.get(levels[index].name)
