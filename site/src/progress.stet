@@ -9,11 +9,24 @@ data Best { fewest_gusts: Size, longest_finale: Size }
 Best is Json
 
 data Progress { by_volcano: Map<Text, Best> = Map() }
-Progress is Json
+Progress is Json { is_saved = true }
 
 live saved = storage.slot("progress", Progress {}, from_text: read_progress)
 
-fn read_progress(text: Str) -> Progress? { json.try_decode<Progress>(text) }
+fn read_progress(text: Str) -> Progress? { json.try_decode<Progress>(text) else salvage(text) }
+
+// Reads each record by itself, so that a damaged one costs only its own volcano's medals.
+fn salvage(text: Str) -> Progress? {
+  tolerant = json.Options { allow_duplicates: true, keep_deeper_raw: true }
+  save = json.parse_with(text, tolerant) catch _ { return none }
+  var progress = Progress {}
+  for member in try save.at("by_volcano").as_object() {
+    best = member.value.decode<Best>() catch _ { continue }
+    progress.by_volcano[member.name] = best
+  }
+
+  progress
+}
 
 pub fn best_at(index: Size) -> Score? {
   best = try @saved.value.by_volcano.get(levels[index].name)
