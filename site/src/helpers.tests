@@ -34,6 +34,9 @@ pub fn caption(tab: BrowserTab) -> Text { tab.texts(css(".caption")).join("") }
 
 pub fn title(tab: BrowserTab) -> Text { tab.texts(css(".place")).join("") }
 
+// What a screen reader is told of the picture.
+pub fn description(tab: BrowserTab) -> Text { tab.name_of(css("canvas")) }
+
 // Clicks the arrows for gusts such as "1R 2L", and waits for the lightning to end.
 pub fn blow(tab: BrowserTab, gusts: Str, patience: Duration = 2s) {
   for gust in read_gusts(gusts) { tab.click("Blow layer {gust.layer + 1} {gust.wind.name}") }

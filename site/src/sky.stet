@@ -65,7 +65,8 @@ fn describe(plume: Plume) -> Text {
 fn describe_cell(plume: Plume, cell: Size) -> Text {
   charge = plume.charges[cell]
   contents = if charge == 0 { Text(plume.ash[cell].name) } else { signed(charge) }
-  if plume.heat[cell] > 0 { "hot {contents}" } else { contents }
+  heat = plume.heat[cell]
+  if heat > 0 { "{contents} (hot for {heat.with_noun("gust", "gusts")})" } else { contents }
 }
 
 pub view Sky() {
