@@ -36,6 +36,20 @@ test "quick gusts all count, and a restart can be undone" {
   expect drawn_plume(tab)[1] == "..##...#."
 }
 
+test "Undo goes back through gusts and restarts, in the order that they came" {
+  tab = open_game()
+  for label in ["Blow layer 2 left", "Blow layer 2 left", "Restart", "Blow layer 4 left"] {
+    tab.click(label)
+  }
+
+  for gusts in [0, 2, 1, 0] {
+    tab.click("Undo")
+    expect figures(tab)[0] == "{gusts} par 1"
+  }
+
+  expect tab.is_disabled("Undo")
+}
+
 test "muting is remembered" {
   tab = open_game()
   tab.click("Blow layer 4 left")

@@ -14,7 +14,9 @@ import ./sound
 pub var place = Place.volcano(0)
 pub var puzzle = levels[0].puzzle()
 pub var game = Game(@puzzle.plume)
-var history = History<Game>.new()
+
+// The games that Restart has put aside. Undo returns to one once there's no gust to take back.
+var restarted = History<Game>.new()
 
 // Par, and a hint that's read from the known solution, are only true of the puzzle's own plume.
 tested claim @game.start == @puzzle.plume
@@ -30,7 +32,7 @@ pub live is_forging = @puzzle.plume.is_clear()
 pub live shown = replay.plume_at(@game, @elapsed)
 pub live bolts_fired = replay.bolts_fired(@game, @elapsed)
 pub live is_settled = @elapsed >= replay.end_time(@game)
-pub live can_undo = @history.can_undo()
+pub live can_undo = not @game.turns.is_empty() or @restarted.can_undo()
 
 // The score, once the last bolt has been shown.
 pub live final_score: Score? = if @is_settled { @game.score() } else { none }
@@ -65,28 +67,26 @@ pub fn go_to(next: Place) {
 fn begin(take next: Puzzle) {
   @game = Game(next.plume)
   @puzzle = next
-  @history.clear()
+  @restarted.clear()
   skip_replay()
 }
 
 // A gust that comes during a replay cuts it short, so the player never has to wait.
 pub fn blow(gust: Gust, already_moved: F64 = 0.0) {
-  before = copy @game
   if not @game.blow(gust) { return }
-  @history.record(before)
   if @place is :volcano(index) and @game.score() is some(score) { progress.record(index, score) }
   @head_start = already_moved
   play_turn()
 }
 
 pub fn take_back() {
-  if @history.undo(edit @game) { skip_replay() }
+  if @game.take_back() or @restarted.undo(edit @game) { skip_replay() }
 }
 
 // This is a step like any other, so Undo brings the game back.
 pub fn start_over() {
   if @game.turns.is_empty() { return }
-  @history.record(@game)
+  @restarted.record(@game)
   @game = Game(@puzzle.plume)
   skip_replay()
 }

@@ -65,6 +65,16 @@ pub fn Game.blow(edit self, gust: Gust) -> ignorable Bool {
   true
 }
 
+// Takes back the last gust, and returns false if there's none.
+pub fn Game.take_back(edit self) -> Bool {
+  claim result == (old @turns.size > 0)
+  claim @start == old @start and @turns == old @turns[..max(old @turns.size - 1, 0)]
+
+  if @turns.pop() is none { return false }
+  @plume = @turns.last()?.settled else @start
+  true
+}
+
 // The game took these gusts in order, and stopped short only if the plume was clear.
 pub spec fn Game.has_played(self, gusts: [Gust]) -> Bool {
   @turns.size <= gusts.size

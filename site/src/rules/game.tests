@@ -1,4 +1,5 @@
 import random
+import ./campaign { levels }
 import ./chart { read_gusts, read_plume }
 import ./lightning { next_flash }
 
@@ -16,6 +17,18 @@ test "a gust on a layer that isn't there is refused, and costs no turn" {
   var game = Game(two_apart)
   expect not game.blow(Gust { layer: 2, wind: :left })
   expect game == Game(two_apart)
+}
+
+test "taking back a gust gives the game from before it, as far as the start" {
+  level = each(levels).puzzle()
+  gusts = level.solution.gusts
+  var game = play(level.plume, gusts)
+  for count in reverse 0..gusts.size {
+    expect game.take_back()
+    expect game == play(level.plume, gusts[..count])
+  }
+
+  expect not game.take_back()
 }
 
 test "a medal is earned by matching par" {
