@@ -19,7 +19,7 @@ pub action ask() {
 
   // There's nothing to search for while the player is following the known solution.
   known = copy session.puzzle.solution.gusts
-  played = session.game.turns.map(turn => turn.gust)
+  played = session.game.gusts()
   if played.size < known.size and known[..played.size] == played {
     @hint = :found(known[played.size], known.size - played.size)
     return

@@ -48,6 +48,8 @@ pub fn Game.new(start: Plume) -> Game {
   Game { start, turns: [], plume: start }
 }
 
+pub fn Game.gusts(self) -> List<Gust> { @turns.map(turn => turn.gust) }
+
 // Returns false if the game is over, or has no such layer.
 pub fn Game.blow(edit self, gust: Gust) -> ignorable Bool {
   claim result == (gust.layer < old @plume.layer_count() and not old @plume.is_clear())

@@ -1,4 +1,5 @@
 // A plume's ash, charge and heat, and how wind and time change them.
+import json { Json }
 import ./grid { columns }
 import ./route { Resistance }
 
@@ -18,6 +19,7 @@ pub table Wind | step: Int {
 }
 
 pub data Gust { layer: Size, wind: Wind }
+pub Gust is Json
 
 pub data Plume { ash: List<Ash>, charges: List<Charge>, heat: List<Heat> }
   where charges.size == ash.size and heat.size == ash.size and ash.size % columns == 0
