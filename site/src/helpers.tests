@@ -34,6 +34,13 @@ pub fn caption(tab: BrowserTab) -> Text { tab.texts(css(".caption")).join("") }
 
 pub fn title(tab: BrowserTab) -> Text { tab.texts(css(".place")).join("") }
 
+pub fn medals_listed(tab: BrowserTab) -> Int {
+  tab.click("Volcanoes")
+  count = tab.count(css(".volcano .earned"))
+  tab.click("Close")
+  count
+}
+
 // What a screen reader is told of the picture.
 pub fn description(tab: BrowserTab) -> Text { tab.name_of(css("canvas")) }
 

@@ -1,6 +1,6 @@
 import json { Sample }
-import test_tabs { BrowserTab, css, wait }
-import ./helpers { blow, figures, open_game, title }
+import test_tabs { css, wait }
+import ./helpers { blow, figures, medals_listed, open_game, title }
 
 with test_tabs
 
@@ -113,13 +113,6 @@ test "a win that couldn't be saved is reported, and is saved with the next one" 
   blow(tab, "2L 2L", patience: 0s)
   tab.visit("/")
   expect title(tab) == "3. Sakurajima"
-}
-
-fn medals_listed(tab: BrowserTab) -> Int {
-  tab.click("Volcanoes")
-  count = tab.count(css(".volcano .earned"))
-  tab.click("Close")
-  count
 }
 
 test "a damaged record costs only its own medals, until that volcano is won again" {

@@ -1,6 +1,7 @@
 // The game that's being played, and how much of its last turn has been shown.
 import router
 import extra/undo { History }
+import ./kept
 import ./pacing { Pace }
 import ./picture/replay { long_ago }
 import ./place { Place, from_query }
@@ -46,16 +47,17 @@ task follow_address {
   @place = @requested else :volcano(progress.first_uncleared())
   if @requested is none { router.replace(@place.address()) }
   match @place {
-    :volcano(index) => begin(levels[index].puzzle())
+    :volcano(index) => arrive(levels[index].puzzle())
     :wild(number) => await begin_wild(number)
   }
 }
 
 fn begin_wild(number: u32) {
-  begin(Puzzle.blank(wild_recipe.layers))
+  blank = Puzzle.blank(wild_recipe.layers)
+  begin(blank, Game(blank.plume))
   var wild = Forge(number, wild_recipe), pace = Pace()
   loop {
-    if wild.step() is some(forged) { return begin(forged) }
+    if wild.step() is some(forged) { return arrive(forged) }
     await pace.breathe()
   }
 }
@@ -64,8 +66,10 @@ pub fn go_to(next: Place) {
   if next != @place { router.push(next.address()) }
 }
 
-fn begin(take next: Puzzle) {
-  @game = Game(next.plume)
+fn arrive(next: Puzzle) { begin(next, kept.open(@place, next.plume)) }
+
+fn begin(take next: Puzzle, take next_game: Game) {
+  @game = next_game
   @puzzle = next
   @restarted.clear()
   skip_replay()
@@ -75,12 +79,15 @@ fn begin(take next: Puzzle) {
 pub fn blow(gust: Gust, already_moved: F64 = 0.0) {
   if not @game.blow(gust) { return }
   if @place is :volcano(index) and @game.score() is some(score) { progress.record(index, score) }
+  kept.keep(@place, @game)
   @head_start = already_moved
   play_turn()
 }
 
 pub fn take_back() {
-  if @game.take_back() or @restarted.undo(edit @game) { skip_replay() }
+  if not (@game.take_back() or @restarted.undo(edit @game)) { return }
+  kept.keep(@place, @game)
+  skip_replay()
 }
 
 // This is a step like any other, so Undo brings the game back.
@@ -88,6 +95,7 @@ pub fn start_over() {
   if @game.turns.is_empty() { return }
   @restarted.record(@game)
   @game = Game(@puzzle.plume)
+  kept.keep(@place, @game)
   skip_replay()
 }
 

@@ -42,9 +42,10 @@ test "the canvas tells a screen reader what it shows, and how long each cell sta
     "Layer 1: thin, thin (hot for 2 gusts), thin (hot for 2 gusts), thin, thin, thin, thin, thick, +1."
   )
   blow(tab, "3L", patience: 0s)
-  expect description(tab).contains(
-    "Layer 3: thick, thick, thin, thick (hot for 1 gust), thick, thick, thin, thin, thin."
-  )
+  cooling = "Layer 3: thick, thick, thin, thick (hot for 1 gust), thick, thick, thin, thin, thin."
+  expect description(tab).contains(cooling)
+  tab.reload()
+  expect description(tab).contains(cooling)
   blow(tab, "3L", patience: 0s)
   expect not description(tab).contains("hot")
 }

@@ -14,8 +14,8 @@ test "no level can be cleared in fewer gusts than par, or at par with a longer f
   expect solve(puzzle.plume, par.gusts).map(best => best.score()) == par
 }
 
-// Medals are saved under a volcano's name. Renaming one would lose them, and two volcanoes with one
-// name would share them.
+// Medals and games are saved under a volcano's name. Renaming one would lose them, and two
+// volcanoes with one name would share them.
 test "every volcano keeps its name, and has it to itself" {
   names = levels.map(level => level.name)
   expect Set.of(names).size == names.size
