@@ -1,8 +1,9 @@
 import test_tabs { BrowserTab, css, wait }
 import ./helpers {
-  blow, caption, description, drawn_heat, drawn_lightning, drawn_plume, figures, medals_listed,
-  open_game, title,
+  SlowStopwatch, blow, caption, description, drawn_heat, drawn_lightning, drawn_plume, figures,
+  medals_listed, open_game, title,
 }
+import ./pacing { Stopwatch }
 
 with test_tabs
 
@@ -138,4 +139,58 @@ test "a kept game that's damaged, impossible or won is dropped, and costs nothin
   }
 
   expect medals_listed(tab) == 3
+}
+
+fn wild_games(tab: BrowserTab) -> List<Int> {
+  tab.stored_keys(:local).filter_map(key => (try key.strip_prefix("game/wild/")).to_int()).sorted()
+}
+
+test "ten wild plumes keep their games, and push out no volcano's" {
+  set_time_limit(240s)
+  tab = open_game(merapi)
+  blow(tab, "2L", patience: 0s)
+  for number in 1..=11 {
+    tab.visit("/?wild={number}")
+    blow(tab, "1R", patience: 0s)
+  }
+
+  tab.visit("/?wild=2")
+  expect figures(tab)[..2] == ["1 par 3", "±6"]
+  tab.visit("/?wild=1")
+  expect figures(tab)[..2] == ["0 par 3", "±12"]
+
+  // Only a change makes a game recent, and the look at plume 2 was none.
+  blow(tab, "1R", patience: 0s)
+  expect wild_games(tab) == [1, 3, 4, 5, 6, 7, 8, 9, 10, 11]
+
+  // A plume that's back at its start makes room.
+  tab.click("Restart")
+  tab.visit("/?wild=2")
+  blow(tab, "1R", patience: 0s)
+  expect wild_games(tab) == [2, 3, 4, 5, 6, 7, 8, 9, 10, 11]
+  tab.visit(merapi)
+  expect figures(tab)[..2] == ["1 par 3", "±7"]
+}
+
+test "a damaged list of wild plumes costs no game" {
+  set_time_limit(120s)
+  tab = open_game("/?wild=2")
+  blow(tab, "1R", patience: 0s)
+  tab.store(:local, "recent-wild", "[oops")
+  tab.visit("/?wild=1")
+  blow(tab, "1R", patience: 0s)
+  expect wild_games(tab) == [1, 2]
+}
+
+test "a wild plume's game waits for the forge, whatever is pressed meanwhile"
+    with Stopwatch = SlowStopwatch { per_step: 1.2 } {
+  set_time_limit(120s)
+  tab = open_game("/?wild=0")
+  wait(6s)
+  blow(tab, "1R", patience: 0s)
+  tab.reload()
+  for key in ["down", "left", "r", "z"] { tab.press(key) }
+  expect caption(tab) == "The mountain stirs…"
+  wait(6s)
+  expect figures(tab)[0] == "1 par 3"
 }

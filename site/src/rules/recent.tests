@@ -1,0 +1,26 @@
+fn after_playing(count: u32) -> Recent {
+  var recent = Recent()
+  for number in 1..=count { _ = recent.put_first(number) }
+  recent
+}
+
+test "an eleventh game pushes out the one that changed longest ago" {
+  var recent = after_playing(9)
+  expect recent.put_first(10) is none
+  expect recent.put_first(1) is none
+  expect recent.put_first(11) == 2
+  expect recent.numbers == [11, 1, 10, 9, 8, 7, 6, 5, 4, 3]
+}
+
+test "a game that's over makes room" {
+  var recent = after_playing(10)
+  recent.forget(5)
+  expect recent.put_first(11) is none
+  expect recent.put_first(12) == 1
+}
+
+test "a saved list that's too long, or repeats a plume, isn't believed" {
+  expect json.try_decode<Recent>(`{"numbers":[2,1]}`) == after_playing(2)
+  expect json.try_decode<Recent>(`{"numbers":[1,2,1]}`) is none
+  expect json.try_decode<Recent>(`{"numbers":[1,2,3,4,5,6,7,8,9,10,11]}`) is none
+}
