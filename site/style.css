@@ -77,6 +77,18 @@ hgroup { display: block }
   text-wrap: balance;
 }
 
+/* Play goes on under this, so it takes no presses. */
+.unsaved {
+  margin: 0;
+  padding: 2px 12px;
+  border-radius: var(--radius);
+  background: #ffd27d;
+  color: #161024;
+  font-size: 13px;
+  text-align: center;
+  pointer-events: none;
+}
+
 dialog {
   border: 1px solid #342a4a;
   background: #110d1e;

@@ -2,6 +2,7 @@
 import browser
 import ./caption { Caption }
 import ./controls { Arrows, Toolbar }
+import ./kept
 import ./keys
 import ./medals { Result }
 import ./pacing { BrowserStopwatch, Stopwatch }
@@ -26,6 +27,9 @@ view Page() {
     </header>
     <Arrows/>
     <footer>
+      if kept.has_failed {
+        <p class="unsaved" role="alert">"Your changes couldn't be saved on this device."</p>
+      }
       if session.final_score is some(score) {
         <Result score={score}/>
       } else {

@@ -10,6 +10,12 @@ import ./rules/record { resume, write_down }
 
 const recent_key = "recent-wild"
 
+// A change that storage refused, with what storage held in its place.
+data Unsaved { place: Place, text: Text?, stale: Text? }
+
+var unsaved = List<Unsaved>()
+pub live has_failed = not @unsaved.is_empty()
+
 fn key_of(place: Place) -> Text {
   match place {
     :volcano(index) => "game/{levels[index].name}"
@@ -17,24 +23,47 @@ fn key_of(place: Place) -> Text {
   }
 }
 
+fn stored_at(place: Place) -> Text? { Storage.get(:local, key_of(place)) }
+
+// Leaves out a place where another tab has since saved a later change.
+fn still_unsaved() -> List<Unsaved> {
+  @unsaved.filter(change => change.stale == stored_at(change.place))
+}
+
+fn latest_at(place: Place) -> Text? {
+  change = still_unsaved().first_where(it => it.place == place) else return stored_at(place)
+  change.text
+}
+
 // The game that was left at this place, or else a new one.
 pub fn open(place: Place, start: Plume) -> Game {
-  text = Storage.get(:local, key_of(place)) else return Game(start)
+  text = latest_at(place) else return Game(start)
   if resume(start, text) is some(game) { return game }
-  save(place, none)
+  keep(place, Game(start))
   Game(start)
 }
 
-pub fn keep(place: Place, game: Game) { save(place, write_down(game)) }
+pub fn keep(place: Place, game: Game) {
+  earlier = still_unsaved().filter(change => change.place != place)
+  @unsaved.clear()
+  for change in earlier { save(change.place, change.text) }
+  save(place, write_down(game))
+}
 
 fn save(place: Place, text: Text?) {
-  if not Storage.set(:local, key_of(place), text) { return }
-  if place is :wild(number) { update_recent(number, has_game: text is not none) }
+  if not store(place, text) {
+    @unsaved.push(Unsaved { place, text, stale: stored_at(place) })
+  }
+}
+
+fn store(place: Place, text: Text?) -> Bool {
+  if not Storage.set(:local, key_of(place), text) { return false }
+  if place is :wild(number) { update_recent(number, has_game: text is not none) } else { true }
 }
 
 // If the list is damaged, a new one is begun. The games that it named stay, rather than risk
 // dropping the wrong one.
-fn update_recent(number: u32, has_game: Bool) {
+fn update_recent(number: u32, has_game: Bool) -> Bool {
   var recent = json.try_decode<Recent>(Storage.get(:local, recent_key) else "") else Recent()
   if not has_game {
     recent.forget(number)
@@ -42,5 +71,5 @@ fn update_recent(number: u32, has_game: Bool) {
     _ = Storage.set(:local, key_of(:wild(oldest)), none)
   }
 
-  _ = Storage.set(:local, recent_key, json.encode(recent))
+  Storage.set(:local, recent_key, json.encode(recent))
 }

@@ -194,3 +194,42 @@ test "a wild plume's game waits for the forge, whatever is pressed meanwhile"
   wait(6s)
   expect figures(tab)[0] == "1 par 3"
 }
+
+fn says_unsaved(tab: BrowserTab) -> Bool { tab.has_text(css("body"), "couldn't be saved") }
+
+test "when storage is full, the page says so, plays on, and saves the game once there's room" {
+  set_time_limit(120s)
+  tab = open_game(each(redoubt, "/?wild=2"))
+  blow(tab, "1L", patience: 0s)
+  expect not says_unsaved(tab)
+  tab.set_storage_full(true)
+  blow(tab, "4R 4R", patience: 0s)
+  tab.click("Undo")
+  expect says_unsaved(tab)
+  left = description(tab)
+  choose(tab, 8)
+  tab.back()
+  expect description(tab) == left
+
+  tab.set_storage_full(false)
+  choose(tab, 8)
+  blow(tab, "2L", patience: 0s)
+  expect not says_unsaved(tab)
+  tab.reload()
+  tab.back()
+  expect description(tab) == left and figures(tab)[0].starts_with("2 par")
+}
+
+test "a game that storage was too full for never replaces another tab's later one" {
+  set_time_limit(120s)
+  (first, second) = (open_game(redoubt), open_game(redoubt))
+  first.set_storage_full(true)
+  blow(first, "3R", patience: 0s)
+  expect says_unsaved(first)
+  first.set_storage_full(false)
+  blow(second, "1L", patience: 0s)
+  choose(first, 8)
+  blow(first, "2L", patience: 0s)
+  first.back()
+  expect figures(first)[..2] == ["1 par 2", "±7"]
+}
