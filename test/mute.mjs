@@ -2,39 +2,7 @@
 // Listens to what the page sends to the speakers, to check that Mute silences it.
 import assert from "node:assert/strict";
 import { eventually, inChromium } from "./support/chromium.mjs";
-
-// This runs before the page does, and puts a meter beside whatever is connected to the speakers.
-function addMeters() {
-  const connect = AudioNode.prototype.connect;
-  window.meters = [];
-  AudioNode.prototype.connect = function (target, ...rest) {
-    if (target instanceof AudioDestinationNode) {
-      meters.push(connect.call(this, new AnalyserNode(this.context, { fftSize: 8192 })));
-    }
-
-    return connect.call(this, target, ...rest);
-  };
-}
-
-// The loudest sample that's heard in this long.
-async function listen(milliseconds) {
-  const samples = new Float32Array(8192), end = performance.now() + milliseconds;
-  let loudest = 0;
-  do {
-    for (const meter of meters) {
-      meter.getFloatTimeDomainData(samples);
-      loudest = Math.max(loudest, ...samples.map(Math.abs));
-    }
-
-    await new Promise(resolve => setTimeout(resolve, 20));
-  } while (performance.now() < end);
-  return loudest;
-}
-
-function click(label) {
-  const buttons = [...document.querySelectorAll("button")];
-  buttons.find(button => (button.ariaLabel ?? button.textContent.trim()) === label).click();
-}
+import { addMeters, click, listen } from "./support/in_page.mjs";
 
 await inChromium(async tab => {
   // This is a gust, its thunder and the bells of a win, which ring for five seconds.

@@ -1,4 +1,5 @@
 // The game that's being played, and how much of its last turn has been shown.
+import browser
 import router
 import extra/undo { History }
 import ./kept
@@ -49,6 +50,14 @@ task follow_address {
   match @place {
     :volcano(index) => arrive(levels[index].puzzle())
     :wild(number) => await begin_wild(number)
+  }
+}
+
+// A browser may freeze a page that's left, and thaw it at Back. That's a new visit like any other.
+task follow_returns {
+  loop {
+    shown_again = await window.next_pageshow()
+    if shown_again.persisted and not @is_forging { arrive(@puzzle) }
   }
 }
 

@@ -26,6 +26,17 @@ task follow_muting {
   }
 }
 
+// A page that's frozen as it's left would otherwise go on with its thunder after Back.
+task close_on_leaving {
+  loop {
+    await Window.wait_for(["pagehide"])
+    last = @speaker.take() else continue
+
+    // This fails only if the browser has closed it already.
+    await last.context.close() catch _ {}
+  }
+}
+
 fn Speaker.new() -> Speaker {
   context = AudioContext()
   samples = noise_seconds * context.sample_rate.to_int_clamped(0, 400_000)
