@@ -21,7 +21,7 @@ fn salvage(text: Str) -> Progress? {
   save = json.parse_with(text, tolerant) catch _ { return none }
   var progress = Progress {}
   for member in try save.at("by_volcano").as_object() {
-    best = member.value.decode<Best>() catch _ { continue }
+    best = json.try_decode<Best>(member.value.json()) else continue
     progress.by_volcano[member.name] = best
   }
 
