@@ -13,8 +13,8 @@ pub spec fn plume_at(start: Plume, turns: [Turn], count: Size) -> Plume {
   if count == 0 { start } else { turns[count - 1].settled }
 }
 
-spec fn was_struck(turns: [Turn], cell: Size, turns_ago: Int) -> Bool {
-  0 < turns_ago <= turns.size and strikes(turns[turns.size - turns_ago].chain, cell)
+spec fn was_struck(turns: [Turn], cell: Size, turn: Int) -> Bool {
+  0 <= turn < turns.size and strikes(turns[turn].chain, cell)
 }
 
 pub type Game {
@@ -29,17 +29,22 @@ pub type Game {
   }
   claim every i in 0..@turns.size { not plume_at(@start, @turns, i).is_clear() }
   claim @plume == plume_at(@start, @turns, @turns.size)
-  claim @plume.cell_count() == @start.cell_count() and @plume.charges.sum() == @start.charges.sum()
+  claim every count in 0..=@turns.size {
+    plume = plume_at(@start, @turns, count)
+    plume.cell_count() == @start.cell_count() and plume.charges.sum() == @start.charges.sum()
+  }
   // A bolt's channel is hot for the next two gusts, and no longer.
-  claim every cell in 0..@start.cell_count() {
-    @plume.heat[cell]
-      == if was_struck(@turns, cell, 1) {
-        2
-      } else if was_struck(@turns, cell, 2) {
-        1
-      } else {
-        max(@start.heat[cell] - @turns.size, 0)
-      }
+  claim every count in 0..=@turns.size {
+    every cell in 0..@start.cell_count() {
+      plume_at(@start, @turns, count).heat[cell]
+        == if was_struck(@turns, cell, count - 1) {
+          2
+        } else if was_struck(@turns, cell, count - 2) {
+          1
+        } else {
+          max(@start.heat[cell] - count, 0)
+        }
+    }
   }
 
 pub fn Game.new(start: Plume) -> Game {
@@ -91,6 +96,17 @@ pub fn play(start: Plume, gusts: [Gust]) -> Game {
   var game = Game(start)
   for gust in gusts { game.blow(gust) }
   game
+}
+
+// Two games from one plume are alike for as long as their gusts are.
+pub proof fn same_gusts_give_same_turns(game: Game, other: Game, count: Size) {
+  require game.start == other.start and count <= game.turns.size and count <= other.turns.size
+  require every i in 0..count { game.turns[i].gust == other.turns[i].gust }
+  claim every i in 0..count { game.turns[i] == other.turns[i] }
+
+  if count == 0 { return }
+  same_gusts_give_same_turns(game, other, count - 1)
+  lightning.one_chain_is_lawful(game.turns[count - 1], other.turns[count - 1])
 }
 
 // How many gusts cleared a plume, and how many bolts the last of them set off.

@@ -1,17 +1,23 @@
 // An unfinished game as text. Only its gusts are written down, and it's resumed by playing them
 // again.
 import json { Json }
-import ./game { Game }
+import ./game { Game, same_gusts_give_same_turns }
 import ./plume { Gust, Plume }
 
 data Record { gusts: List<Gust> }
 Record is Json { is_saved = true }
 
-spec fn is_unfinished(game: Game) -> Bool { not game.turns.is_empty() and game.score() is none }
+// The text lists just this game's gusts, and they don't win it.
+spec fn records(text: Str, start: Plume, game: Game) -> Bool {
+  game.start == start
+    and game.score() is none
+    and any record: Record { json.means(text, record) and record.gusts == game.gusts() }
+}
 
 // There's nothing to keep of a game that hasn't begun, or is won.
 pub fn write_down(game: Game) -> Text? {
-  claim (result is not none) == is_unfinished(game)
+  claim (result is none) == (game.turns.is_empty() or game.score() is not none)
+  claim if result is some(text) { records(text, game.start, game) }
 
   if game.turns.is_empty() or game.plume.is_clear() { return none }
   json.encode(Record { gusts: game.gusts() })
@@ -20,22 +26,37 @@ pub fn write_down(game: Game) -> Text? {
 // Returns none if the text is damaged, blows a layer that the plume lacks, or would clear it.
 pub fn resume(start: Plume, text: Str) -> Game? {
   // Whatever the text holds, it's never played in part, and never wins.
-  claim if result is some(game) {
-    game.start == start
-      and game.score() is none
-      and json.try_decode<Record>(text)?.gusts == game.gusts()
+  claim if result is some(game) { records(text, start, game) }
+
+  // A game that was written down comes back just as it was, with each turn and each bolt.
+  claim every left: Game {
+    if records(text, start, left) { result == left }
   }
 
   record = try json.try_decode<Record>(text)
+  prove every left: Game {
+    if records(text, start, left) { left.gusts() == record.gusts }
+  }
+
   var game = Game(start)
-  for gust in record.gusts {
-    if not game.blow(gust) or game.plume.is_clear() { return none }
+  for count, gust in record.gusts {
+    invariant game.start == start and game.gusts() == record.gusts[..count]
+
+    is_taken = game.blow(gust)
+    prove every left: Game {
+      if records(text, start, left) { is_taken and not game.plume.is_clear() }
+    } by {
+      if records(text, start, left) { same_gusts_give_same_turns(game, left, game.turns.size) }
+    }
+
+    if not is_taken or game.plume.is_clear() { return none }
+  }
+
+  prove every left: Game {
+    if records(text, start, left) { game == left }
+  } by {
+    if records(text, start, left) { same_gusts_give_same_turns(game, left, game.turns.size) }
   }
 
   game
-}
-
-// Every unfinished game comes back just as it was, with each turn and each bolt.
-pub proof fn comes_back_the_same(game: Game) {
-  claim if write_down(game) is some(text) { resume(game.start, text) == game }
 }
