@@ -43,6 +43,8 @@ pub fn resume(start: Plume, text: Str) -> Game? {
     invariant game.start == start and game.gusts() == record.gusts[..count]
 
     is_taken = game.blow(gust)
+
+    // The game that was left met this same plume, took this gust, and wasn't won by it.
     prove every left: Game {
       if records(text, start, left) { is_taken and not game.plume.is_clear() }
     } by {

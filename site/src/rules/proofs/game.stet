@@ -47,9 +47,10 @@ proof fn gust_leaves_stranded(plume: Plume, gust: Gust, blown: Plume) {
   prove every from in 0..blown.cell_count() {
     every to in 0..blown.cell_count() { are_apart(blown, from, to) }
   } by {
+    // One end was there before the gust.
     comes_from_upwind(plume, gust, from)
 
-    // Both ends were there before the gust, and were apart then.
+    // So was the other, and they were apart then.
     comes_from_upwind(plume, gust, to)
 
     // Pockets keep to their layers, and two in one layer move together.
