@@ -59,7 +59,7 @@ pub fn move(event: PointerEvent) {
   // A tap may wobble a little, and still be a tap.
   if cells.abs() > 0.2 {
     @pointed_cell = none
-    session.skip_replay()
+    session.skip_lightning()
   }
 }
 

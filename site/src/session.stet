@@ -4,7 +4,7 @@ import router
 import extra/undo { History }
 import ./kept
 import ./pacing { Pace }
-import ./picture/replay { long_ago }
+import ./picture/timetable { long_ago }
 import ./place { Place, from_query }
 import ./progress
 import ./rules/campaign { levels }
@@ -31,9 +31,9 @@ pub var head_start = 0.0
 
 pub live par = @puzzle.solution.score()
 pub live is_forging = @puzzle.plume.is_clear()
-pub live shown = replay.plume_at(@game, @elapsed)
-pub live bolts_fired = replay.bolts_fired(@game, @elapsed)
-pub live is_settled = @elapsed >= replay.end_time(@game)
+pub live shown = timetable.plume_at(@game, @elapsed)
+pub live bolts_fired = timetable.bolts_fired(@game, @elapsed)
+pub live is_settled = @elapsed >= timetable.end_time(@game)
 pub live can_undo = not @game.turns.is_empty() or @restarted.can_undo()
 
 // The score, once the last bolt has been shown.
@@ -81,10 +81,10 @@ fn begin(take next: Puzzle, take next_game: Game) {
   @game = next_game
   @puzzle = next
   @restarted.clear()
-  skip_replay()
+  skip_lightning()
 }
 
-// A gust that comes during a replay cuts it short, so the player never has to wait.
+// A gust that comes during the lightning cuts it short, so the player never has to wait.
 pub fn blow(gust: Gust, already_moved: F64 = 0.0) {
   if not @game.blow(gust) { return }
   if @place is :volcano(index) and @game.score() is some(score) { progress.record(index, score) }
@@ -96,7 +96,7 @@ pub fn blow(gust: Gust, already_moved: F64 = 0.0) {
 pub fn take_back() {
   if not (@game.take_back() or @restarted.undo(edit @game)) { return }
   kept.keep(@place, @game)
-  skip_replay()
+  skip_lightning()
 }
 
 // This is a step like any other, so Undo brings the game back.
@@ -105,10 +105,10 @@ pub fn start_over() {
   @restarted.record(@game)
   @game = Game(@puzzle.plume)
   kept.keep(@place, @game)
-  skip_replay()
+  skip_lightning()
 }
 
-pub fn skip_replay() {
+pub fn skip_lightning() {
   play_turn.stop()
   @elapsed = long_ago
 }
@@ -119,10 +119,10 @@ action play_turn() {
   @elapsed = 0.0
   sound.gust()
   var last_frame = await Window.next_frame()
-  while @elapsed < replay.end_time(@game) + replay.sunrise_time {
+  while @elapsed < timetable.end_time(@game) + timetable.sunrise_time {
     now = await Window.next_frame()
 
-    // A hidden tab gets no frames, and its replay waits for the player to come back.
+    // A hidden tab gets no frames, and its lightning waits for the player to come back.
     advance(min(now - last_frame, 250.0) / 1000.0)
     last_frame = now
   }

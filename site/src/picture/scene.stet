@@ -13,7 +13,7 @@ import ./guides { Lean }
 import ./landscape
 import ./layout { Layout }
 import ./paint { Pen, prepaint, stamp }
-import ./replay
+import ./timetable
 
 const cloud_varieties = 11
 
@@ -24,7 +24,7 @@ const cloud_size = 1.56
 pub data Scene {
   layout: Layout,
   game: read Game,
-  // The plume as far as the replay has got.
+  // The plume as far as the lightning has got.
   plume: read Plume,
   // Seconds since the last gust.
   elapsed: F64,
@@ -60,7 +60,7 @@ pub fn Scenery.new(layout: Layout, sharpness: F64) -> Scenery {
 }
 
 pub fn Scene.draw(self, pen: Pen, scenery: Scenery) {
-  daylight = replay.daylight(@game, @elapsed)
+  daylight = timetable.daylight(@game, @elapsed)
   @draw_backdrop(pen, scenery, daylight)
   if daylight < 1.0 {
     pen.global_alpha = 1.0 - daylight
@@ -120,7 +120,7 @@ fn Scene.draw_hot_cells(self, pen: Pen) {
     opacity = if latest.blown.heat[cell] > 0 {
       1.0
     } else {
-      1.0 - replay.afterglow(@game, @elapsed)
+      1.0 - timetable.afterglow(@game, @elapsed)
     }
 
     bolts.draw_hot_cell(pen, @layout.center_of(cell), @layout.pitch, heat, opacity)
@@ -130,7 +130,7 @@ fn Scene.draw_hot_cells(self, pen: Pen) {
 fn Scene.draw_channels(self, pen: Pen) {
   recent = @game.turns[max(0, @game.turns.size - 3)..]
   for i, turn in recent {
-    seen = if i == recent.size - 1 { replay.bolts_fired(@game, @elapsed) } else { turn.chain.size }
+    seen = if i == recent.size - 1 { timetable.bolts_fired(@game, @elapsed) } else { turn.chain.size }
     for flash in turn.chain[..seen] {
       heat = flash.bolt.path.map(cell => @plume.heat[cell]).min() else 0
       if heat > 0 {
@@ -142,17 +142,17 @@ fn Scene.draw_channels(self, pen: Pen) {
 
 fn Scene.draw_unfired_bolts(self, pen: Pen) {
   if @forecast is some(turn) { guides.draw_forecast(pen, @layout, turn) }
-  if @lean is not none or @is_gentle or @elapsed < replay.end_time(@game) { return }
+  if @lean is not none or @is_gentle or @elapsed < timetable.end_time(@game) { return }
   for bolt in @close_calls { bolts.draw_feelers(pen, @layout, bolt, @seconds) }
 }
 
 fn Scene.draw_chain(self, pen: Pen) {
   turn = @game.turns.last() else return
-  afterglow = replay.afterglow(@game, @elapsed)
+  afterglow = timetable.afterglow(@game, @elapsed)
   if afterglow <= 0.0 { return }
   var strikes = List<bolts.Strike>()
-  for bolt, flash in turn.chain[..replay.bolts_fired(@game, @elapsed)] {
-    age = if @is_gentle { replay.long_ago } else { @elapsed - replay.strike_time(bolt) }
+  for bolt, flash in turn.chain[..timetable.bolts_fired(@game, @elapsed)] {
+    age = if @is_gentle { timetable.long_ago } else { @elapsed - timetable.strike_time(bolt) }
     strikes.push(bolts.Strike { flash, age })
   }
 
@@ -171,7 +171,7 @@ fn Scene.slide_of(self, layer: Int) -> F64 {
   if @lean is some(held) and held.layer == layer { return held.cells }
   turn = @game.turns.last() else return 0.0
   if turn.gust.layer != layer { return 0.0 }
-  -F64(turn.gust.wind.step) * (1.0 - @head_start) * (1.0 - ease_out(@elapsed / replay.slide_time))
+  -F64(turn.gust.wind.step) * (1.0 - @head_start) * (1.0 - ease_out(@elapsed / timetable.slide_time))
 }
 
 // Draws something that rides the wind. As it slides off one end, it fades in at the other.

@@ -14,7 +14,7 @@ const bolt_interval = 0.35
 const fade_time = 0.9
 pub const sunrise_time = 2.4
 
-// By this time every replay has ended.
+// By this time every turn has been shown.
 pub const long_ago = 1000.0
 
 pub fn strike_time(bolt: Int) -> F64 { slide_time + bolt_interval * F64(bolt) }
