@@ -90,6 +90,15 @@ pub type Flash {
   claim @after.charge_left() < @before.charge_left()
   claim @after.charges.sum() == @before.charges.sum()
 
+// What the bolt paid for each cell of its path, from the positive end.
+pub fn Flash.costs(self) -> List<Int> {
+  claim result.size == @bolt.path.size
+  claim every i, cell in @bolt.path { result[i] == @before.resistances()[cell] }
+  claim result.sum() == @bolt.cost
+
+  @bolt.path.map(cell => Int(@before.resistance_at(cell)))
+}
+
 // The cheapest bolt that can strike a negative pocket. Of equals, it's the one whose positive
 // pocket reads first.
 fn cheapest_bolt_to(plume: Plume, to: Size) -> Bolt? {
