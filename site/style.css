@@ -142,10 +142,16 @@ dialog {
 .arrow.hinted { color: #161024; background: #ffd27d; box-shadow: 0 0 0.4em #ff9d2e }
 .arrow:disabled { opacity: 0; pointer-events: none }
 
-.toolbar {
+.toolbar,
+.stepper {
   display: flex;
+  justify-content: center;
   gap: 4px;
 }
+
+.toolbar .done { color: #ffd27d }
+.stepper button { width: 56px; background: #342a4a; touch-action: manipulation }
+.stepper button:enabled:hover { background: #4d3f6e }
 
 @media (max-width: 699px) {
   main > header {
@@ -159,13 +165,14 @@ dialog {
   .place { font-size: 24px }
   .figures dd { font-size: 20px }
 
-  .toolbar { gap: 0 }
+  .toolbar { gap: 0; width: min(100%, 400px) }
 
   .toolbar button {
+    flex: auto;
     flex-direction: column;
     gap: 3px;
     height: auto;
-    padding: 6px 2vw;
+    padding: 6px 0;
     font-size: 11px;
   }
 

@@ -43,7 +43,7 @@ view Page() {
 view Figures() {
   <dl class="figures">
     <div>
-      <dt>"Gusts"</dt><dd>"{session.game.turns.size} "<small>"par {session.par.gusts}"</small></dd>
+      <dt>"Gusts"</dt><dd>"{session.gusts_shown} "<small>"par {session.par.gusts}"</small></dd>
     </div>
     <div><dt>"Charge"</dt><dd>"±{session.shown.charge_left()}"</dd></div>
     <div class.surging={session.bolts_fired > 0 and not session.is_settled}>

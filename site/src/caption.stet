@@ -5,7 +5,9 @@ import ./pointer
 import ./rules/game { is_stranded }
 import ./rules/lightning { Bolt, Turn, supply }
 import ./rules/plume { Plume }
+import ./rules/replay { Replay }
 import ./session
+import ./watching
 
 pub view Caption() {
   <p class="caption" role="status">{words()}</p>
@@ -13,6 +15,7 @@ pub view Caption() {
 
 fn words() -> Text {
   if session.is_forging { return "The mountain stirs…" }
+  if watching.replay is some(replay) { return describe_step(replay) }
   if pointer.forecast is some(turn) { return describe_forecast(turn) }
   if pointer.probe is some(bolt) { return describe_probe(session.game.plume, bolt) }
   if hints.hint is some(hint) { return describe_hint(hint) }
@@ -41,7 +44,23 @@ fn describe_hint(hint: Hint) -> Text {
 }
 
 fn describe_probe(plume: Plume, bolt: Bolt) -> Text {
+  "{describe_supply(plume, bolt)}, but the easiest path between them costs {bolt.cost}."
+}
+
+fn describe_supply(plume: Plume, bolt: Bolt) -> Text {
   pair = "{signed(plume.charges[bolt.from])} and {signed(plume.charges[bolt.to])}"
-  supplied = supply(plume, bolt.from, bolt.to)
-  "{pair} supply {supplied}, but the easiest path between them costs {bolt.cost}."
+  "{pair} supply {supply(plume, bolt.from, bolt.to)}"
+}
+
+fn describe_step(replay: Replay) -> Text {
+  gusts = replay.step.gusts
+  if replay.flash() is some(flash) {
+    which = "Gust {gusts}, bolt {replay.chain_so_far()} of {replay.bolt_count()}"
+    supplied = describe_supply(flash.before, flash.bolt)
+    return "{which}: {supplied}, and the path costs {flash.bolt.cost}."
+  }
+
+  if gusts == 0 { return "The start." }
+  gust = replay.game.turns[gusts - 1].gust
+  "Gust {gusts} blew layer {gust.layer + 1} {gust.wind.name}."
 }

@@ -5,9 +5,11 @@ import ./help { Help }
 import ./hints
 import ./keys
 import ./rules/plume { Gust, Wind }
+import ./rules/replay { Move }
 import ./session
 import ./sound
 import ./viewport
+import ./watching
 
 // A button at each end of each layer.
 pub view Arrows() {
@@ -27,10 +29,62 @@ view Arrow(gust: Gust) {
     style.left="{center.x}px"
     style.top="{center.y}px"
     style.font-size="{viewport.layout.pitch}px"
-    disabled={session.game.plume.is_clear()}
+    disabled={not session.can_blow}
     on.click={session.blow(gust)}
   >
     <Icon name={if gust.wind == :left { icons.chevron_left } else { icons.chevron_right }}/>
+  </button>
+}
+
+view PlayButtons() {
+  <button class="ghost" disabled={not session.can_undo} on.click={session.take_back()}>
+    <Icon name={icons.undo_2}/>"Undo"
+  </button>
+  <button class="ghost" disabled={session.game.turns.is_empty()} on.click={session.start_over()}>
+    <Icon name={icons.rotate_ccw}/>"Restart"
+  </button>
+  <button class="ghost" disabled={not session.can_blow} on.click={hints.ask()}>
+    <Icon name={icons.lightbulb}/>"Hint"
+  </button>
+}
+
+// One button both opens and closes a replay, so that it keeps the focus.
+view ReplayButton() {
+  <button
+    class="ghost"
+    class.done={watching.is_open}
+    disabled={not watching.is_open and session.game.turns.is_empty()}
+    on.click={if watching.is_open { session.close_replay() } else { session.open_replay() }}
+  >
+    if watching.is_open {
+      <Icon name={icons.check}/>"Done"
+    } else {
+      <Icon name={icons.film}/>"Replay"
+    }
+  </button>
+}
+
+view Stepper() {
+  <div class="stepper">
+    <StepButton move={:previous_rest} label="Previous rest">
+      <Icon name={icons.skip_back}/>
+    </StepButton>
+    <StepButton move={:previous_step} label="Previous step">
+      <Icon name={icons.chevron_left}/>
+    </StepButton>
+    <StepButton move={:next_step} label="Next step"><Icon name={icons.chevron_right}/></StepButton>
+    <StepButton move={:next_rest} label="Next rest"><Icon name={icons.skip_forward}/></StepButton>
+  </div>
+}
+
+view StepButton(move: Move, label: Str, children: view()) {
+  <button
+    aria-label={label}
+    title={label}
+    disabled={not watching.can_move(move)}
+    on.click={watching.move(move)}
+  >
+    children()
   </button>
 }
 
@@ -38,16 +92,10 @@ pub view Toolbar() {
   var shows_atlas = false
   var shows_help = false
 
+  if watching.is_open { <Stepper/> }
   <div class="toolbar">
-    <button class="ghost" disabled={not session.can_undo} on.click={session.take_back()}>
-      <Icon name={icons.undo_2}/>"Undo"
-    </button>
-    <button class="ghost" disabled={session.game.turns.is_empty()} on.click={session.start_over()}>
-      <Icon name={icons.rotate_ccw}/>"Restart"
-    </button>
-    <button class="ghost" disabled={session.game.plume.is_clear()} on.click={hints.ask()}>
-      <Icon name={icons.lightbulb}/>"Hint"
-    </button>
+    if not watching.is_open { <PlayButtons/> }
+    <ReplayButton/>
     <button class="ghost" on.click={@shows_atlas = true}>
       <Icon name={icons.mountain}/>"Volcanoes"
     </button>

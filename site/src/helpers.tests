@@ -95,3 +95,13 @@ fn symbol_for(color: TestColor) -> Text {
   if color.b > 240 and color.g > 180 and color.r < 160 { return "-" }
   if color.g > 50 { "#" } else { "." }
 }
+
+// Presses keys such as "left left down".
+pub fn press_keys(tab: BrowserTab, keys: Str) {
+  for key in keys.words() { tab.press(key) }
+}
+
+// All that the browser has saved.
+pub fn saved_data(tab: BrowserTab) -> List<(Text, Text?)> {
+  tab.stored_keys(:local).sorted().map(key => (key, tab.stored(:local, key)))
+}

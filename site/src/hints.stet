@@ -4,6 +4,7 @@ import ./pointer
 import ./rules/plume { Gust }
 import ./rules/solver { Search }
 import ./session
+import ./watching
 
 const lookahead = 4
 
@@ -14,7 +15,7 @@ pub var hint: Hint? = none
 pub action ask() {
   skip if running
 
-  if session.game.plume.is_clear() { return }
+  if not session.can_blow { return }
   pointer.cancel()
 
   // There's nothing to search for while the player is following the known solution.
@@ -36,7 +37,7 @@ pub action ask() {
 }
 
 task forget_on_change {
-  restart on session.game
+  restart on session.game, watching.is_open
 
   ask.stop()
   @hint = none

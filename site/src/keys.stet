@@ -3,9 +3,21 @@ import widgets/shortcuts { Command, Listener }
 import ./hints
 import ./pointer
 import ./rules/plume { Gust, Wind }
+import ./rules/replay { Move }
 import ./session
+import ./watching
 
-pub type Order = move(layers: Int) | blow(wind: Wind) | undo | start_over | hint | measure | let_go
+pub type Order =
+  | move(layers: Int)
+  | blow(wind: Wind)
+  | undo
+  | start_over
+  | hint
+  | measure
+  | let_go
+  | replay
+  | step(move: Move)
+  | done
 
 pub const commands: List<Command<Order>> = [
   Command { id: :move(-1), label: "Choose the layer above", keys: "up" },
@@ -17,6 +29,16 @@ pub const commands: List<Command<Order>> = [
   Command { id: :hint, label: "Hint", keys: "h" },
   Command { id: :measure, label: "Measure the next pocket", keys: "m" },
   Command { id: :let_go, label: "Cancel a drag, or stop measuring", keys: "escape" },
+  Command { id: :replay, label: "Replay", keys: "v" },
+]
+
+// These take the others' place in a replay.
+pub const replay_commands: List<Command<Order>> = [
+  Command { id: :step(:previous_step), label: "Previous step", keys: "left" },
+  Command { id: :step(:next_step), label: "Next step", keys: "right" },
+  Command { id: :step(:previous_rest), label: "Previous rest", keys: "up" },
+  Command { id: :step(:next_rest), label: "Next rest", keys: "down" },
+  Command { id: :done, label: "Done", keys: "escape" },
 ]
 
 var listener = Listener()
@@ -28,7 +50,8 @@ live last_layer = session.game.plume.layer_count() - 1
 pub live chosen_layer = @cursor.map(layer => Size(min(layer, @last_layer)))
 
 pub fn press(event: KeyEvent) {
-  order = @listener.press(event, commands) else return
+  order =
+    @listener.press(event, if watching.is_open { replay_commands } else { commands }) else return
   match order {
     :move(layers) => move_cursor(layers)
     // Every gust counts against par, so a key that's held down blows only once.
@@ -38,6 +61,9 @@ pub fn press(event: KeyEvent) {
     :hint => hints.ask()
     :measure => pointer.point_at_next_pocket()
     :let_go => pointer.cancel()
+    :replay => session.open_replay()
+    :step(move) => watching.move(move)
+    :done => session.close_replay()
   }
 }
 

@@ -7,6 +7,7 @@ import ./rules/plume { Gust }
 import ./rules/reach { nearest_miss }
 import ./session
 import ./viewport
+import ./watching
 
 // A layer moves faster than the pointer, so that a short flick is enough.
 const drag_gain = 1.5
@@ -43,7 +44,7 @@ fn aimed_gust() -> Gust? {
 
 pub fn press(event: PointerEvent) {
   // Ctrl and a click open a menu on a Mac, and the release is then never reported.
-  if event.button != 0 or event.ctrl or session.game.plume.is_clear() { return }
+  if event.button != 0 or event.ctrl or not session.can_blow { return }
   if @drag is some(held) and held.pointer_id != event.id { return }
   point_at(event)
   layer = viewport.layout.layer_at(event.y) else return
@@ -81,6 +82,7 @@ pub fn cancel() {
 }
 
 fn point_at(event: PointerEvent) {
+  if watching.is_open { return }
   @pointed_cell = viewport.layout.cell_at(Point { x: event.x, y: event.y })
 }
 
@@ -96,9 +98,9 @@ pub fn point_at_next_pocket() {
   @pointed_cell = pockets.first_where(cell => cell > last) else pockets.first()
 }
 
-// A drag is aimed at one plume, so it ends if something else changes that plume.
+// A drag is aimed at one plume, so it ends if something else changes or replaces that plume.
 task cancel_on_change {
-  restart on session.game
+  restart on session.game, watching.is_open
 
   cancel()
 }

@@ -11,7 +11,9 @@ import ./rules/campaign { levels }
 import ./rules/forge { Forge, Puzzle, wild_recipe }
 import ./rules/game { Game, Score }
 import ./rules/plume { Gust }
+import ./rules/replay { Replay }
 import ./sound
+import ./watching
 
 pub var place = Place.volcano(0)
 pub var puzzle = levels[0].puzzle()
@@ -22,6 +24,7 @@ var restarted = History<Game>.new()
 
 // Par, and a hint that's read from the known solution, are only true of the puzzle's own plume.
 tested claim @game.start == @puzzle.plume
+tested claim if watching.replay is some(replay) { replay.game == @game }
 
 // Seconds since the last gust.
 pub var elapsed = long_ago
@@ -31,13 +34,22 @@ pub var head_start = 0.0
 
 pub live par = @puzzle.solution.score()
 pub live is_forging = @puzzle.plume.is_clear()
-pub live shown = timetable.plume_at(@game, @elapsed)
-pub live bolts_fired = timetable.bolts_fired(@game, @elapsed)
+
+// What's shown follows a replay's step, and otherwise the lightning.
+pub live shown = watching.replay?.plume() else timetable.plume_at(@game, @elapsed)
+pub live gusts_shown = watching.replay?.step.gusts else @game.turns.size
+pub live bolts_fired = watching.replay?.chain_so_far() else timetable.bolts_fired(@game, @elapsed)
+
 pub live is_settled = @elapsed >= timetable.end_time(@game)
+pub live can_blow = not @game.plume.is_clear() and not watching.is_open
 pub live can_undo = not @game.turns.is_empty() or @restarted.can_undo()
 
 // The score, once the last bolt has been shown.
-pub live final_score: Score? = if @is_settled { @game.score() } else { none }
+pub live final_score: Score? = if @is_settled and not watching.is_open {
+  @game.score()
+} else {
+  none
+}
 
 live requested = from_query(router.query("volcano"), router.query("wild"))
 
@@ -72,7 +84,7 @@ fn begin_wild(number: u32) {
 }
 
 pub fn go_to(next: Place) {
-  if next != @place { router.push(next.address()) }
+  if next == @place { close_replay() } else { router.push(next.address()) }
 }
 
 fn arrive(next: Puzzle) { begin(next, kept.open(@place, next.plume)) }
@@ -81,12 +93,13 @@ fn begin(take next: Puzzle, take next_game: Game) {
   @game = next_game
   @puzzle = next
   @restarted.clear()
+  watching.close()
   skip_lightning()
 }
 
 // A gust that comes during the lightning cuts it short, so the player never has to wait.
 pub fn blow(gust: Gust, already_moved: F64 = 0.0) {
-  if not @game.blow(gust) { return }
+  if watching.is_open or not @game.blow(gust) { return }
   if @place is :volcano(index) and @game.score() is some(score) { progress.record(index, score) }
   kept.keep(@place, @game)
   @head_start = already_moved
@@ -94,6 +107,7 @@ pub fn blow(gust: Gust, already_moved: F64 = 0.0) {
 }
 
 pub fn take_back() {
+  if watching.is_open { return }
   if not (@game.take_back() or @restarted.undo(edit @game)) { return }
   kept.keep(@place, @game)
   skip_lightning()
@@ -101,12 +115,20 @@ pub fn take_back() {
 
 // This is a step like any other, so Undo brings the game back.
 pub fn start_over() {
-  if @game.turns.is_empty() { return }
+  if watching.is_open or @game.turns.is_empty() { return }
   @restarted.record(@game)
   @game = Game(@puzzle.plume)
   kept.keep(@place, @game)
   skip_lightning()
 }
+
+pub fn open_replay() {
+  if watching.is_open or @game.turns.is_empty() { return }
+  skip_lightning()
+  watching.open(Replay.from_last_gust(@game))
+}
+
+pub fn close_replay() { watching.close() }
 
 pub fn skip_lightning() {
   play_turn.stop()

@@ -4,11 +4,13 @@ import ./picture/cells { signed }
 import ./picture/paint { Pen }
 import ./picture/scene { Scene, Scenery }
 import ./pointer
-import ./rules/grid { columns }
+import ./rules/grid { column_of, columns, layer_of }
+import ./rules/lightning { Flash }
 import ./rules/plume { Plume }
 import ./rules/reach
 import ./session
 import ./viewport
+import ./watching
 
 live close_calls = reach.close_calls(session.game.plume)
 
@@ -38,6 +40,7 @@ fn paint_frame(pen: Pen, scenery: Scenery) {
   frame = Scene {
     layout: viewport.layout,
     game: session.game,
+    replay: watching.replay,
     plume: session.shown,
     elapsed: session.elapsed,
     head_start: session.head_start,
@@ -53,26 +56,48 @@ fn paint_frame(pen: Pen, scenery: Scenery) {
 }
 
 // The picture in words, for a screen reader.
-fn describe(plume: Plume) -> Text {
+fn describe() -> Text {
+  replay = watching.replay else return describe_plume(session.game.plume)
+  flash = replay.flash() else return describe_plume(replay.plume())
+  "{describe_plume(flash.before, counts_heat: false)} {describe_path(flash)}"
+}
+
+fn describe_path(flash: Flash) -> Text {
+  costs = flash.costs()
+  cells = List.filled_by(costs.size, i => {
+    cell = flash.bolt.path[i]
+    "layer {layer_of(cell) + 1}, place {column_of(cell) + 1}, costs {costs[i]}"
+  })
+
+  "The path, from the positive end: {cells.join("; ")}."
+}
+
+fn describe_plume(plume: Plume, counts_heat: Bool = true) -> Text {
   layers = List.filled_by(plume.layer_count(), layer => {
-    words = List.filled_by(columns, column => describe_cell(plume, layer * columns + column))
+    words =
+      List.filled_by(columns, column => describe_cell(plume, layer * columns + column, counts_heat))
     "Layer {layer + 1}: {words.join(", ")}."
   })
 
   layers.join(" ")
 }
 
-fn describe_cell(plume: Plume, cell: Size) -> Text {
+fn describe_cell(plume: Plume, cell: Size, counts_heat: Bool) -> Text {
   charge = plume.charges[cell]
   contents = if charge == 0 { Text(plume.ash[cell].name) } else { signed(charge) }
   heat = plume.heat[cell]
-  if heat > 0 { "{contents} (hot for {heat.with_noun("gust", "gusts")})" } else { contents }
+  if heat == 0 { return contents }
+  if counts_heat {
+    "{contents} (hot for {heat.with_noun("gust", "gusts")})"
+  } else {
+    "{contents} (hot)"
+  }
 }
 
 pub view Sky() {
   <canvas
     role="img"
-    aria-label={describe(session.game.plume)}
+    aria-label={describe()}
     style.width="{viewport.layout.width}px"
     style.height="{viewport.layout.height}px"
     on.pointerdown={pointer.press(event)}

@@ -128,11 +128,19 @@ pub fn draw_feelers(pen: Pen, layout: Layout, bolt: Bolt, seconds: F64) {
 }
 
 // A hot cell has a dot for each gust that it will still be hot for.
-pub fn draw_hot_cell(pen: Pen, center: Point, pitch: F64, heat: Int, opacity: F64) {
+pub fn draw_hot_cell(
+  pen: Pen,
+  center: Point,
+  pitch: F64,
+  heat: Int,
+  opacity: F64,
+  has_dots: Bool = true,
+) {
   gusts_left = min(heat, 2)
   outline_hexagon(pen, center, 0.93 * pitch)
   fill(pen, plasma.at(opacity * (0.05 + 0.07 * F64(gusts_left))))
   stroke(pen, 1.5, plasma.at(opacity * 0.25 * F64(gusts_left)))
+  if not has_dots { return }
   for dot in 0..gusts_left {
     offset = Point { x: 0.14 * (F64(dot) - F64(gusts_left - 1) / 2.0), y: 0.41 }
     disc(pen, center + offset * pitch, max(2.0, 0.04 * pitch), hot_wire.at(opacity))

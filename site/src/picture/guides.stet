@@ -1,6 +1,6 @@
 // Marks that help the player to plan.
 import browser
-import ../rules/lightning { Bolt, Turn, supply }
+import ../rules/lightning { Bolt, Flash, Turn, supply }
 import ../rules/plume { Plume }
 import ./geometry { Point }
 import ./layout { Layout }
@@ -40,5 +40,24 @@ pub fn draw_probe(pen: Pen, layout: Layout, plume: Plume, bolt: Bolt) {
     radius = max(8.0, 0.15 * layout.pitch)
     disc(pen, badge, radius, color)
     write(pen, "{spent}", badge, 1.15 * radius, "#161024")
+  }
+}
+
+// Writes on each cell of a bolt's path what that cell costs.
+pub fn draw_costs(pen: Pen, layout: Layout, flash: Flash) {
+  for cell in flash.bolt.path {
+    outline_hexagon(pen, layout.center_of(cell), 0.93 * layout.pitch)
+    stroke(pen, 1.5, affordable)
+  }
+
+  for i, cost in flash.costs() {
+    cell = flash.bolt.path[i]
+
+    // This is below a pocket's own number, and still inside its cell.
+    drop = if flash.before.charges[cell] == 0 { 0.0 } else { max(13.0, 0.34 * layout.pitch) }
+    badge = layout.center_of(cell) + Point { y: drop }
+    radius = max(8.0, 0.18 * layout.pitch)
+    disc(pen, badge, radius, affordable)
+    write(pen, "{cost}", badge, 1.5 * radius, "#161024")
   }
 }

@@ -4,6 +4,7 @@ import ../rules/game { Game }
 import ../rules/grid { column_of, columns, layer_of }
 import ../rules/lightning { Bolt, Turn }
 import ../rules/plume { Plume }
+import ../rules/replay { Replay }
 import ./bolts
 import ./cells
 import ./clouds
@@ -24,7 +25,9 @@ const cloud_size = 1.56
 pub data Scene {
   layout: Layout,
   game: read Game,
-  // The plume as far as the lightning has got.
+  // If there's a replay, its step is drawn in the game's place.
+  replay: read Replay?,
+  // The plume as far as the lightning or the replay has got.
   plume: read Plume,
   // Seconds since the last gust.
   elapsed: F64,
@@ -60,13 +63,14 @@ pub fn Scenery.new(layout: Layout, sharpness: F64) -> Scenery {
 }
 
 pub fn Scene.draw(self, pen: Pen, scenery: Scenery) {
+  if @replay is some(replay) { return @draw_step(pen, scenery, replay) }
   daylight = timetable.daylight(@game, @elapsed)
   @draw_backdrop(pen, scenery, daylight)
   if daylight < 1.0 {
     pen.global_alpha = 1.0 - daylight
     @draw_ash(pen, scenery)
     @draw_hot_cells(pen)
-    @draw_channels(pen)
+    @draw_channels(pen, timetable.bolts_fired(@game, @elapsed))
     @draw_unfired_bolts(pen)
     @draw_pockets(pen)
     pen.global_alpha = 1
@@ -74,6 +78,31 @@ pub fn Scene.draw(self, pen: Pen, scenery: Scenery) {
 
   @draw_chain(pen)
   if @probe is some(bolt) { guides.draw_probe(pen, @layout, @plume, bolt) }
+}
+
+// A step is always at night, since the morning would hide the ash of a plume that's clear.
+fn Scene.draw_step(self, pen: Pen, scenery: Scenery, replay: Replay) {
+  @draw_backdrop(pen, scenery, 0.0)
+  @draw_ash(pen, scenery)
+  for cell, heat in @plume.heat {
+    if heat == 0 { continue }
+    center = @layout.center_of(cell)
+    bolts.draw_hot_cell(pen, center, @layout.pitch, heat, 1.0, has_dots: replay.is_at_rest())
+  }
+
+  // Earlier channels are dimmed, so that this step's bolt stands out.
+  pen.global_alpha = if replay.is_at_rest() { 1.0 } else { 0.4 }
+  @draw_channels(pen, replay.step.fired)
+  pen.global_alpha = 1
+  flash = replay.flash() else return @draw_pockets(pen)
+  bolts.draw_chain(pen, @layout, [bolts.Strike { flash, age: timetable.long_ago }], 1.0)
+  @draw_pockets(pen)
+  guides.draw_costs(pen, @layout, flash)
+}
+
+// The turns that have led to what's shown.
+fn Scene.turns(self) -> [Turn] {
+  if @replay is some(replay) { replay.game.turns[..replay.step.gusts] } else { @game.turns[..] }
 }
 
 fn Scene.draw_backdrop(self, pen: Pen, scenery: Scenery, daylight: F64) {
@@ -127,10 +156,10 @@ fn Scene.draw_hot_cells(self, pen: Pen) {
   }
 }
 
-fn Scene.draw_channels(self, pen: Pen) {
-  recent = @game.turns[max(0, @game.turns.size - 3)..]
+fn Scene.draw_channels(self, pen: Pen, bolts_fired: Size) {
+  recent = @turns()[max(0, @turns().size - 3)..]
   for i, turn in recent {
-    seen = if i == recent.size - 1 { timetable.bolts_fired(@game, @elapsed) } else { turn.chain.size }
+    seen = if i == recent.size - 1 { bolts_fired } else { turn.chain.size }
     for flash in turn.chain[..seen] {
       heat = flash.bolt.path.map(cell => @plume.heat[cell]).min() else 0
       if heat > 0 {
@@ -162,7 +191,7 @@ fn Scene.draw_chain(self, pen: Pen) {
 // Where a cell's ash was when the game began, so that a cloud keeps its shape as it's blown along.
 fn Scene.first_cell_of(self, cell: Int) -> Int {
   layer = layer_of(cell)
-  drift = @game.turns.sum(turn => if turn.gust.layer == layer { turn.gust.wind.step } else { 0 })
+  drift = @turns().sum(turn => if turn.gust.layer == layer { turn.gust.wind.step } else { 0 })
   layer * columns + (column_of(cell) - drift).floor_mod(columns)
 }
 
@@ -171,7 +200,8 @@ fn Scene.slide_of(self, layer: Int) -> F64 {
   if @lean is some(held) and held.layer == layer { return held.cells }
   turn = @game.turns.last() else return 0.0
   if turn.gust.layer != layer { return 0.0 }
-  -F64(turn.gust.wind.step) * (1.0 - @head_start) * (1.0 - ease_out(@elapsed / timetable.slide_time))
+  -F64(turn.gust.wind.step) * (1.0 - @head_start)
+    * (1.0 - ease_out(@elapsed / timetable.slide_time))
 }
 
 // Draws something that rides the wind. As it slides off one end, it fades in at the other.
