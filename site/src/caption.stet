@@ -53,13 +53,18 @@ fn describe_supply(plume: Plume, bolt: Bolt) -> Text {
 }
 
 fn describe_step(replay: Replay) -> Text {
-  gusts = replay.step.gusts
   if replay.flash() is some(flash) {
-    which = "Gust {gusts}, bolt {replay.chain_so_far()} of {replay.bolt_count()}"
+    which = "Gust {replay.step.gusts}, bolt {replay.chain_so_far()} of {replay.bolt_count()}"
     supplied = describe_supply(flash.before, flash.bolt)
     return "{which}: {supplied}, and the path costs {flash.bolt.cost}."
   }
 
+  verdict = watching.verdict() else return describe_rest(replay)
+  "{describe_rest(replay)} {verdict.words}"
+}
+
+fn describe_rest(replay: Replay) -> Text {
+  gusts = replay.step.gusts
   if gusts == 0 { return "The start." }
   gust = replay.game.turns[gusts - 1].gust
   "Gust {gusts} blew layer {gust.layer + 1} {gust.wind.name}."

@@ -1,8 +1,20 @@
 // The replay that's being watched. It has a game of its own, and can't change the player's.
+import ./pacing { Pace }
 import ./rules/replay { Move, Replay }
+import ./rules/verdict { Judge, Standing, Verdict }
+import ./session
 
 pub var replay: Replay? = none
 pub live is_open = @replay is not none
+
+live standing: Standing? = if @replay is some(replay) and replay.is_at_rest() {
+  Standing { plume: replay.plume(), gusts: replay.step.gusts, par: session.par }
+} else {
+  none
+}
+
+// A verdict is kept with what it's about, so that it can't be shown on another step.
+var judged: (Standing, Verdict)? = none
 
 pub fn open(take next: Replay) { @replay = next }
 
@@ -12,4 +24,25 @@ pub fn can_move(move: Move) -> Bool { @replay is some(replay) and replay.can_mov
 
 pub fn move(move: Move) {
   if edit @replay is some(replay) { replay.move(move) }
+}
+
+pub fn verdict() -> Verdict? {
+  (about, found) = try @judged
+  if about == @standing { found } else { none }
+}
+
+task judge_rest {
+  restart on @standing
+
+  rest = @standing else return
+  known = copy session.puzzle.solution.gusts
+  var judge = Judge(rest, known[min(rest.gusts, known.size)..]), pace = Pace()
+  loop {
+    if judge.step() is some(found) {
+      @judged = (rest, found)
+      return
+    }
+
+    await pace.breathe()
+  }
 }

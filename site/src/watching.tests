@@ -1,8 +1,9 @@
 import test_tabs { BrowserTab, css, wait }
 import ./helpers {
-  blow, caption, color_in, description, drawn_heat, drawn_plume, figures, layout_of, open_game,
-  press_keys, saved_data, title,
+  SlowStopwatch, blow, caption, color_in, description, drawn_heat, drawn_plume, figures, layout_of,
+  open_game, press_keys, saved_data, title,
 }
+import ./pacing { Stopwatch }
 import ./picture/geometry { Point }
 
 with test_tabs
@@ -36,7 +37,7 @@ test "a win can be gone through a bolt at a time, and Done returns to its result
   expect drawn_costs(tab) == [7, 8, 13, 14, 15, 22]
   for key in ["down", "right", "down"] {
     tab.press(key)
-    expect caption(tab) == "Gust 3 blew layer 2 left."
+    expect caption(tab) == "Gust 3 blew layer 2 left. The plume is clear."
     expect figures(tab) == ["3 par 3", "±0", "5 goal 5"]
   }
 
@@ -78,12 +79,12 @@ test "hot cells count their gusts at a rest, and not at a bolt" {
   expect drawn_costs(tab) == [0, 1, 2, 11, 21, 30, 31, 41] and drawn_heat(tab, 1) == []
   tab.press("left")
   wait(200ms)
-  expect caption(tab) == "Gust 2 blew layer 3 left."
+  expect caption(tab) == "Gust 2 blew layer 3 left. Par is out of reach."
   expect description(tab).contains("Layer 3: thick, thick, thin, thick (hot for 1 gust), ")
   expect drawn_heat(tab, 1) == [1, 2, 11, 21, 30, 31]
   tab.press("left")
   wait(200ms)
-  expect caption(tab) == "Gust 1 blew layer 1 right."
+  expect caption(tab) == "Gust 1 blew layer 1 right. Par and the finale are in reach."
   expect drawn_heat(tab, 2) == [1, 2, 11, 21, 30, 31]
 }
 
@@ -143,4 +144,38 @@ test "a reload, or a volcano from the list, closes a replay" {
     tab.click(css(".volcano:nth-child({volcano})"))
     expect title(tab) == name and tab.is_visible("Replay")
   }
+}
+
+test "the last rest says what's still in reach" {
+  set_time_limit(120s)
+  tab = open_game("/?volcano=5")
+  expect tab.is_disabled("Replay")
+  for (gust, words) in [
+    ("4R", "Gust 1 blew layer 4 right. Par and the finale are in reach."),
+    ("2R", "Gust 1 blew layer 2 right. Par is in reach, but not with the finale."),
+    ("3L", "Gust 1 blew layer 3 left. Par is out of reach."),
+  ] {
+    blow(tab, gust, patience: 0s)
+    press_keys(tab, "v down")
+    expect caption(tab) == words
+    press_keys(tab, "escape z")
+  }
+}
+
+test "a slow verdict holds up no step, and shows only on its own"
+    with Stopwatch = SlowStopwatch { per_step: 24.0 } {
+  set_time_limit(120s)
+  tab = open_game("/?volcano=8")
+  blow(tab, "1L", patience: 0s)
+  (start, rest) = ("The start. Par and the finale are in reach.", "Gust 1 blew layer 1 left.")
+  press_keys(tab, "v up")
+  expect caption(tab) == start
+  tab.press("down")
+  expect caption(tab) == rest
+  tab.press("up")
+  always(() => caption(tab) == start, () => wait(3s))
+  tab.press("down")
+  expect caption(tab) == rest
+  wait(3s)
+  expect caption(tab) == "{rest} Par is out of reach."
 }
