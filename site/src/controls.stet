@@ -48,6 +48,12 @@ view PlayButtons() {
   </button>
 }
 
+view WatchButtons() {
+  <button class="ghost" disabled={session.gusts_to_play_from is none} on.click={session.play_from_here()}>
+    <Icon name={icons.play}/>"Play from here"
+  </button>
+}
+
 // One button both opens and closes a replay, so that it keeps the focus.
 view ReplayButton() {
   <button
@@ -94,7 +100,7 @@ pub view Toolbar() {
 
   if watching.is_open { <Stepper/> }
   <div class="toolbar">
-    if not watching.is_open { <PlayButtons/> }
+    if watching.is_open { <WatchButtons/> } else { <PlayButtons/> }
     <ReplayButton/>
     <button class="ghost" on.click={@shows_atlas = true}>
       <Icon name={icons.mountain}/>"Volcanoes"

@@ -19,8 +19,11 @@ pub var place = Place.volcano(0)
 pub var puzzle = levels[0].puzzle()
 pub var game = Game(@puzzle.plume)
 
-// The games that Restart has put aside. Undo returns to one once there's no gust to take back.
-var restarted = History<Game>.new()
+// The games that Restart and Play from here have put aside, each with its own `cut_at`.
+var put_aside = History<(Game, Size)>.new()
+
+// How many gusts were kept of the last of those. Undo returns to it once it's back at that many.
+var cut_at: Size = 0
 
 // Par, and a hint that's read from the known solution, are only true of the puzzle's own plume.
 tested claim @game.start == @puzzle.plume
@@ -42,7 +45,7 @@ pub live bolts_fired = watching.replay?.chain_so_far() else timetable.bolts_fire
 
 pub live is_settled = @elapsed >= timetable.end_time(@game)
 pub live can_blow = not @game.plume.is_clear() and not watching.is_open
-pub live can_undo = not @game.turns.is_empty() or @restarted.can_undo()
+pub live can_undo = not @game.turns.is_empty() or @put_aside.can_undo()
 
 // The score, once the last bolt has been shown.
 pub live final_score: Score? = if @is_settled and not watching.is_open {
@@ -92,7 +95,8 @@ fn arrive(next: Puzzle) { begin(next, kept.open(@place, next.plume)) }
 fn begin(take next: Puzzle, take next_game: Game) {
   @game = next_game
   @puzzle = next
-  @restarted.clear()
+  @put_aside.clear()
+  @cut_at = 0
   watching.close()
   skip_lightning()
 }
@@ -108,16 +112,40 @@ pub fn blow(gust: Gust, already_moved: F64 = 0.0) {
 
 pub fn take_back() {
   if watching.is_open { return }
-  if not (@game.take_back() or @restarted.undo(edit @game)) { return }
+  if @game.turns.size == @cut_at and @put_aside.can_undo() {
+    var latest = (@game, @cut_at)
+    @put_aside.undo(edit latest)
+    (@game, @cut_at) = latest
+  } else if not @game.take_back() {
+    return
+  }
+
   kept.keep(@place, @game)
   skip_lightning()
 }
 
-// This is a step like any other, so Undo brings the game back.
 pub fn start_over() {
-  if watching.is_open or @game.turns.is_empty() { return }
-  @restarted.record(@game)
-  @game = Game(@puzzle.plume)
+  if not watching.is_open and not @game.turns.is_empty() { cut_game(0) }
+}
+
+// The gusts up to the replay's step, if that's a rest and not the last.
+pub live gusts_to_play_from: Size? = if watching.replay is some(replay) and replay.is_at_rest() and replay.can_move(:next_step) {
+  replay.step.gusts
+} else {
+  none
+}
+
+pub fn play_from_here() {
+  gusts = @gusts_to_play_from else return
+  watching.close()
+  cut_game(gusts)
+}
+
+// This is a step like any other, so Undo brings the game back.
+fn cut_game(gusts: Size) {
+  @put_aside.record((@game, @cut_at))
+  @cut_at = gusts
+  @game.keep_first(gusts)
   kept.keep(@place, @game)
   skip_lightning()
 }

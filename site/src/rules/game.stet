@@ -82,6 +82,15 @@ pub fn Game.take_back(edit self) -> Bool {
   true
 }
 
+// Takes back every gust but the first `count`.
+pub fn Game.keep_first(edit self, count: Size) {
+  require count <= @turns.size
+  claim @start == old @start and @turns == old @turns[..count]
+
+  @turns.truncate(count)
+  @plume = @turns.last()?.settled else @start
+}
+
 // The game took these gusts in order, and stopped short only if the plume was clear.
 pub spec fn Game.has_played(self, gusts: [Gust]) -> Bool {
   @turns.size <= gusts.size

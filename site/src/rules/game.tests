@@ -31,6 +31,16 @@ test "taking back a gust gives the game from before it, as far as the start" {
   expect not game.take_back()
 }
 
+test "keeping the first gusts gives the game that only they would have" {
+  level = each(levels).puzzle()
+  gusts = level.solution.gusts
+  for count in 0..=gusts.size {
+    var game = play(level.plume, gusts)
+    game.keep_first(count)
+    expect game == play(level.plume, gusts[..count])
+  }
+}
+
 test "a medal is earned by matching par" {
   par = Score { gusts: 3, finale: 5 }
   expect Medal.all.all(medal => par.earns(medal, par))
