@@ -78,7 +78,7 @@ hgroup { display: block }
 }
 
 /* Play goes on under this, so it takes no presses. */
-.unsaved {
+.notice {
   margin: 0;
   padding: 2px 12px;
   border-radius: var(--radius);

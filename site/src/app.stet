@@ -28,7 +28,10 @@ view Page() {
     <Arrows/>
     <footer>
       if kept.has_failed {
-        <p class="unsaved" role="alert">"Your changes couldn't be saved on this device."</p>
+        <p class="notice" role="alert">"Your changes couldn't be saved on this device."</p>
+      }
+      if session.has_refused_link {
+        <p class="notice" role="alert">"That replay can't be played."</p>
       }
       if session.final_score is some(score) {
         <Result score={score}/>

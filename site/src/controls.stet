@@ -49,9 +49,15 @@ view PlayButtons() {
 }
 
 view WatchButtons() {
-  <button class="ghost" disabled={session.gusts_to_play_from is none} on.click={session.play_from_here()}>
-    <Icon name={icons.play}/>"Play from here"
-  </button>
+  if not watching.is_sent {
+    <button
+      class="ghost"
+      disabled={session.gusts_to_play_from is none}
+      on.click={session.play_from_here()}
+    >
+      <Icon name={icons.play}/>"Play from here"
+    </button>
+  }
 }
 
 // One button both opens and closes a replay, so that it keeps the focus.

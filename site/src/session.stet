@@ -10,8 +10,8 @@ import ./progress
 import ./rules/campaign { levels }
 import ./rules/forge { Forge, Puzzle, wild_recipe }
 import ./rules/game { Game, Score }
+import ./rules/link { read_link }
 import ./rules/plume { Gust }
-import ./rules/replay { Replay }
 import ./sound
 import ./watching
 
@@ -27,7 +27,10 @@ var cut_at: Size = 0
 
 // Par, and a hint that's read from the known solution, are only true of the puzzle's own plume.
 tested claim @game.start == @puzzle.plume
-tested claim if watching.replay is some(replay) { replay.game == @game }
+
+tested claim if watching.replay is some(replay) {
+  replay.game.start == @puzzle.plume and (watching.is_sent or replay.game == @game)
+}
 
 // Seconds since the last gust.
 pub var elapsed = long_ago
@@ -56,12 +59,26 @@ pub live final_score: Score? = if @is_settled and not watching.is_open {
 
 live requested = from_query(router.query("volcano"), router.query("wild"))
 
+// The gusts of a replay that the address asks for.
+live link = router.query("replay")
+
+// Whether the player came here by a link that can't be played, and hasn't played on since.
+pub var has_refused_link = false
+
 task follow_address {
-  restart on @requested
+  restart on @requested, @link
 
   // A bare address is filled in, so that Back still returns to this volcano once it's cleared.
-  @place = @requested else :volcano(progress.first_uncleared())
-  if @requested is none { router.replace(@place.address()) }
+  next = @requested else :volcano(progress.first_uncleared())
+  is_here = next == @place
+  @place = next
+  if not is_here { @has_refused_link = false }
+  if @requested is none {
+    @has_refused_link = @link is not none
+    router.replace(@place.address())
+  }
+
+  if is_here and not @is_forging { return arrive(@puzzle) }
   match @place {
     :volcano(index) => arrive(levels[index].puzzle())
     :wild(number) => await begin_wild(number)
@@ -72,7 +89,9 @@ task follow_address {
 task follow_returns {
   loop {
     shown_again = await window.next_pageshow()
-    if shown_again.persisted and not @is_forging { arrive(@puzzle) }
+    if not shown_again.persisted or @is_forging { continue }
+    @has_refused_link = false
+    arrive(@puzzle)
   }
 }
 
@@ -90,7 +109,22 @@ pub fn go_to(next: Place) {
   if next == @place { close_replay() } else { router.push(next.address()) }
 }
 
-fn arrive(next: Puzzle) { begin(next, kept.open(@place, next.plume)) }
+fn arrive(next: Puzzle) {
+  if @requested is not none and @link is some(text) {
+    if read_link(next.plume, text) is some(sent) { return watch_sent(next, sent) }
+    @has_refused_link = true
+    router.replace(@place.address())
+  }
+
+  begin(next, kept.open(@place, next.plume))
+}
+
+// The viewer's own game waits for Done, since even opening a kept game can drop it.
+fn watch_sent(next: Puzzle, sent: Game) {
+  begin(next, Game(next.plume))
+  @has_refused_link = false
+  watching.open_sent(sent)
+}
 
 fn begin(take next: Puzzle, take next_game: Game) {
   @game = next_game
@@ -105,7 +139,7 @@ fn begin(take next: Puzzle, take next_game: Game) {
 pub fn blow(gust: Gust, already_moved: F64 = 0.0) {
   if watching.is_open or not @game.blow(gust) { return }
   if @place is :volcano(index) and @game.score() is some(score) { progress.record(index, score) }
-  kept.keep(@place, @game)
+  keep_game()
   @head_start = already_moved
   play_turn()
 }
@@ -120,7 +154,7 @@ pub fn take_back() {
     return
   }
 
-  kept.keep(@place, @game)
+  keep_game()
   skip_lightning()
 }
 
@@ -128,8 +162,11 @@ pub fn start_over() {
   if not watching.is_open and not @game.turns.is_empty() { cut_game(0) }
 }
 
-// The gusts up to the replay's step, if that's a rest and not the last.
-pub live gusts_to_play_from: Size? = if watching.replay is some(replay) and replay.is_at_rest() and replay.can_move(:next_step) {
+// The gusts up to the replay's step, if that's a rest of the player's own game, and not the last.
+pub live gusts_to_play_from: Size? = if not watching.is_sent
+    and watching.replay is some(replay)
+    and replay.is_at_rest()
+    and replay.can_move(:next_step) {
   replay.step.gusts
 } else {
   none
@@ -146,17 +183,26 @@ fn cut_game(gusts: Size) {
   @put_aside.record((@game, @cut_at))
   @cut_at = gusts
   @game.keep_first(gusts)
-  kept.keep(@place, @game)
+  keep_game()
   skip_lightning()
+}
+
+fn keep_game() {
+  kept.keep(@place, @game)
+  @has_refused_link = false
 }
 
 pub fn open_replay() {
   if watching.is_open or @game.turns.is_empty() { return }
   skip_lightning()
-  watching.open(Replay.from_last_gust(@game))
+  @has_refused_link = false
+  watching.open_own(@game)
 }
 
-pub fn close_replay() { watching.close() }
+// A link's replay stays open until the ordinary address has brought the viewer's own game.
+pub fn close_replay() {
+  if watching.is_sent { router.push(@place.address()) } else { watching.close() }
+}
 
 pub fn skip_lightning() {
   play_turn.stop()

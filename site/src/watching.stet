@@ -1,11 +1,15 @@
 // The replay that's being watched. It has a game of its own, and can't change the player's.
 import ./pacing { Pace }
+import ./rules/game { Game }
 import ./rules/replay { Move, Replay }
 import ./rules/verdict { Judge, Standing, Verdict }
 import ./session
 
 pub var replay: Replay? = none
 pub live is_open = @replay is not none
+
+// Whether it came from a link, and isn't of the player's own game.
+pub var is_sent = false
 
 live standing: Standing? = if @replay is some(replay) and replay.is_at_rest() {
   Standing { plume: replay.plume(), gusts: replay.step.gusts, par: session.par }
@@ -16,9 +20,17 @@ live standing: Standing? = if @replay is some(replay) and replay.is_at_rest() {
 // A verdict is kept with what it's about, so that it can't be shown on another step.
 var judged: (Standing, Verdict)? = none
 
-pub fn open(take next: Replay) { @replay = next }
+pub fn open_own(game: Game) { @replay = Replay.from_last_gust(game) }
 
-pub fn close() { @replay = none }
+pub fn open_sent(game: Game) {
+  @replay = Replay.from_start(game)
+  @is_sent = true
+}
+
+pub fn close() {
+  @replay = none
+  @is_sent = false
+}
 
 pub fn can_move(move: Move) -> Bool { @replay is some(replay) and replay.can_move(move) }
 
