@@ -167,7 +167,7 @@ dialog {
 
   .toolbar { gap: 0; width: min(100%, 400px) }
 
-  .toolbar button {
+  .toolbar > button {
     flex: auto;
     flex-direction: column;
     gap: 3px;
@@ -176,5 +176,5 @@ dialog {
     font-size: 11px;
   }
 
-  .toolbar svg { width: 18px; height: 18px }
+  .toolbar > button svg { width: 18px; height: 18px }
 }

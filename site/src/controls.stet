@@ -4,9 +4,11 @@ import ./atlas { Atlas }
 import ./help { Help }
 import ./hints
 import ./keys
+import ./rules/game { Game }
 import ./rules/plume { Gust, Wind }
 import ./rules/replay { Move }
 import ./session
+import ./share { Share }
 import ./sound
 import ./viewport
 import ./watching
@@ -48,7 +50,9 @@ view PlayButtons() {
   </button>
 }
 
-view WatchButtons() {
+view WatchButtons(game: Game) {
+  var shows_link = false
+
   if not watching.is_sent {
     <button
       class="ghost"
@@ -58,6 +62,8 @@ view WatchButtons() {
       <Icon name={icons.play}/>"Play from here"
     </button>
   }
+  <button class="ghost" on.click={@shows_link = true}><Icon name={icons.share_2}/>"Share"</button>
+  if @shows_link { <Share game={game} on.close={@shows_link = false}/> }
 }
 
 // One button both opens and closes a replay, so that it keeps the focus.
@@ -106,7 +112,11 @@ pub view Toolbar() {
 
   if watching.is_open { <Stepper/> }
   <div class="toolbar">
-    if watching.is_open { <WatchButtons/> } else { <PlayButtons/> }
+    if watching.replay is some(replay) {
+      <WatchButtons game={replay.game}/>
+    } else {
+      <PlayButtons/>
+    }
     <ReplayButton/>
     <button class="ghost" on.click={@shows_atlas = true}>
       <Icon name={icons.mountain}/>"Volcanoes"
