@@ -153,7 +153,7 @@ dialog {
 .stepper button { width: 56px; background: #342a4a; touch-action: manipulation }
 .stepper button:enabled:hover { background: #4d3f6e }
 
-@media (max-width: 699px) {
+@media (max-width: 699px), (max-height: 519px) {
   main > header {
     flex-direction: column;
     align-items: center;
@@ -178,3 +178,22 @@ dialog {
 
   .toolbar > button svg { width: 18px; height: 18px }
 }
+
+/* In a low window, the words and buttons are in a panel beside the plume. */
+.with-panel::before {
+  content: "";
+  position: absolute;
+  inset-block: 0;
+  background: rgb(10 8 18 / 0.72);
+}
+
+.with-panel::before,
+.with-panel > header,
+.with-panel > footer {
+  inset-inline: auto 0;
+  width: var(--panel-width);
+}
+
+.with-panel > header { gap: 4px; padding: 8px }
+.with-panel > footer { gap: 6px; padding: 0 8px 4px }
+.with-panel .caption { font-size: 14px }

@@ -21,7 +21,8 @@ function findFaults() {
     return document.elementsFromPoint(...spot()).includes(element);
   }
 
-  for (const element of document.querySelectorAll("canvas, button")) {
+  // A replay hides the arrows.
+  for (const element of document.querySelectorAll("canvas, button:not(.arrow:disabled)")) {
     const edges = [[0, 0.5], [1, 0.5], [0.5, 0], [0.5, 1]];
     if (!edges.every(edge => showsAt(element, ...edge))) {
       faults.push(`${element.matches("canvas") ? "the picture" : "a button"} is cut off`);
@@ -34,12 +35,12 @@ function findFaults() {
 await inChromium(async tab => {
   const faults = [];
 
-  // These have the fewest layers and the most. The sizes both grow and shrink, and lie on each side
-  // of the layout's limits.
-  for (const volcano of [2, 14]) {
+  // These have the fewest layers and the most, and the last is a replay. The sizes both grow and
+  // shrink, and lie on each side of the layout's limits.
+  for (const volcano of ["2", "14", "14&replay=5L"]) {
     await tab.visit(`/?volcano=${volcano}`);
-    for (const width of [400, 200, 700, 299, 1280, 300, 699, 314, 280, 315]) {
-      for (const height of [256, 800, 519, 520]) {
+    for (const width of [400, 200, 700, 299, 1280, 300, 699, 314, 280, 315, 639, 640]) {
+      for (const height of [256, 340, 800, 519, 520]) {
         await tab.resize(width, height);
         for (const fault of await tab.run(findFaults)) {
           faults.push(`volcano ${volcano} at ${width} by ${height}: ${fault}`);

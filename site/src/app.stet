@@ -6,7 +6,7 @@ import ./kept
 import ./keys
 import ./medals { Result }
 import ./pacing { BrowserStopwatch, Stopwatch }
-import ./picture/layout { least_width }
+import ./picture/layout { least_width, panel_width }
 import ./session
 import ./sky { Sky }
 import ./viewport
@@ -16,6 +16,8 @@ with Stopwatch = BrowserStopwatch {}
 view Page() {
   <main
     class="dark"
+    class.with-panel={viewport.layout.has_panel}
+    style.--panel-width="{panel_width}px"
     style.min-width="{least_width}px"
     on.keydown={keys.press(event)}
     on.mount={viewport.follow_width(element)}

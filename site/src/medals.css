@@ -32,9 +32,15 @@
 .result .medals { justify-content: center; font-size: clamp(12px, 3.1vw, 14px) }
 
 /* A wide card is low enough to leave the crater in view. */
-@media (min-width: 700px) {
+@media (min-width: 700px) and (min-height: 520px) {
   .result { gap: 4px 32px; justify-items: start; padding: 14px 22px }
   .result button { grid-area: 1 / 2 / 3; align-self: center }
+}
+
+@media (max-height: 519px) {
+  .result { gap: 6px; padding: 8px 10px }
+  .result h2 { font-size: 15px }
+  .result .medals { row-gap: 0; font-size: 12px }
 }
 
 @keyframes arrive {

@@ -14,7 +14,12 @@ test "nothing overlaps or is cut off, from a small phone to a desktop" with test
 
     (header, words) = (tab.bounding_box(css(".figures")), tab.bounding_box(css(".caption")))
     for arrow in tab.bounding_boxes(css(".arrow")) {
-      expect arrow.y >= header.y + header.height and arrow.y + arrow.height <= words.y
+      if height < 520 {
+        expect arrow.x + arrow.width <= min(header.x, words.x) and arrow.y >= 0.0
+        expect max(arrow.y + arrow.height, words.y + words.height) <= F64(height)
+      } else {
+        expect arrow.y >= header.y + header.height and arrow.y + arrow.height <= words.y
+      }
     }
   }
 }

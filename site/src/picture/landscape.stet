@@ -24,7 +24,7 @@ pub fn draw_night(pen: Pen, layout: Layout) {
 pub fn draw_morning(pen: Pen, layout: Layout) {
   draw_sky(pen, layout, ["#0f1c48", "#2c3f80", "#8a5f98", "#ffb073"])
   draw_stars(pen, layout)
-  sun = Point { x: 0.84 * layout.width, y: 0.62 * layout.crater.y + 0.38 * layout.height }
+  sun = Point { x: 1.68 * layout.crater.x, y: 0.62 * layout.crater.y + 0.38 * layout.height }
   glow(pen, sun, 0.5 * layout.height, rgb(255, 205, 130), 0.8)
   disc(pen, sun, 0.036 * layout.height, "#fff3d0")
   draw_ridges(pen, layout, ["#7a5078", "#46305c"])

@@ -10,29 +10,51 @@ const layer_spacing = 0.866
 pub const least_width = 300
 const least_height = 520
 
+// A window that's lower than that, such as a phone on its side, needn't scroll if it has room for a
+// panel of words and buttons beside the plume.
+pub const panel_width = 300
+const least_width_with_panel = 640
+const least_height_with_panel = 340
+
 // `pitch` is the width of a cell, `origin` is the middle of the first, and `crater` is the middle
 // of the volcano's rim.
-pub data Layout { width: F64, height: F64, layers: Size, pitch: F64, origin: Point, crater: Point }
+pub data Layout {
+  width: F64,
+  height: F64,
+  has_panel: Bool,
+  layers: Size,
+  pitch: F64,
+  origin: Point,
+  crater: Point,
+}
 
 pub fn Layout.new(window_width: Int, window_height: Int, layers: Size) -> Layout {
+  has_panel = window_height < least_height and window_width >= least_width_with_panel
   width = F64(max(window_width, least_width))
-  height = F64(max(window_height, least_height))
+  height = F64(max(window_height, if has_panel { least_height_with_panel } else { least_height }))
+  sky_width = if has_panel { width - F64(panel_width) } else { width }
 
-  // The title and the figures are above the plume, and the words and buttons are on the mountain.
-  top = if width < 700.0 { 124.0 } else { 84.0 }
-  mountain = max(160.0, height * if height > 1.5 * width { 0.34 } else { 0.24 })
-  crater = Point { x: width / 2.0, y: height - mountain }
+  // Without a panel, the title and the figures are above the plume, and the words and buttons are
+  // on the mountain.
+  top = if has_panel { 16.0 } else if width < 700.0 { 124.0 } else { 84.0 }
+  mountain = if has_panel {
+    0.2 * height
+  } else {
+    max(160.0, height * if height > 1.5 * width { 0.34 } else { 0.24 })
+  }
+
+  crater = Point { x: sky_width / 2.0, y: height - mountain }
   room = crater.y - 0.07 * height - top
   span = layer_spacing * F64(layers - 1)
 
   // Each side has room for an arrow.
-  pitch = min(min(width / (F64(columns) + 1.9), room / (span + 1.2)), 0.115 * height)
+  pitch = min(min(sky_width / (F64(columns) + 1.9), room / (span + 1.2)), 0.115 * height)
   origin = Point {
-    x: (width - (F64(columns) - 0.5) * pitch) / 2.0,
+    x: (sky_width - (F64(columns) - 0.5) * pitch) / 2.0,
     y: top + (room - span * pitch) / 2.0,
   }
 
-  Layout { width, height, layers, pitch, origin, crater }
+  Layout { width, height, has_panel, layers, pitch, origin, crater }
 }
 
 pub fn Layout.layer_height(self) -> F64 { layer_spacing * @pitch }
@@ -60,10 +82,11 @@ pub fn Layout.arrow_for(self, gust: Gust) -> Point {
 
 test "the tallest plume fits between the window's edges, above the crater" {
   layout = Layout(each(320, 390, 844, 1280, 2560), each(390, 640, 800, 1440), 6)
+  (top, right) = if layout.has_panel { (16.0, layout.width - 300.0) } else { (84.0, layout.width) }
   for cell in 0..54 {
     center = layout.center_of(cell)
     expect layout.cell_at(center) == some(cell)
-    expect layout.pitch < center.x < layout.width - layout.pitch
-    expect 84.0 < center.y - layout.pitch / 2.0 and center.y + layout.pitch < layout.crater.y
+    expect layout.pitch < center.x < right - layout.pitch
+    expect top < center.y - layout.pitch / 2.0 and center.y + layout.pitch < layout.crater.y
   }
 }
