@@ -1,6 +1,7 @@
 .help { width: 560px; max-width: calc(100vw - 16px) }
 
 h2 { outline: none }
+h3 { font-size: 1em }
 p { color: #d9cfe8 }
 strong { color: #ffd27d }
 
@@ -31,8 +32,21 @@ figcaption { margin: 0 0 0 14px }
   font-weight: 700;
 }
 
+/* A cloud is wider than its cell. */
+.cloud { position: relative; flex: none }
+
+.cloud canvas,
+.cloud b {
+  position: absolute;
+  top: 50%;
+  left: 50%;
+  translate: -50% -50%;
+}
+
+.cloud canvas { width: 70px; height: 70px; pointer-events: none }
+.cloud b { color: white; font-weight: 700; text-shadow: 0 0 4px #0a0812 }
+
 .thin { background: #2a2342 }
-.thick { background: linear-gradient(#4d4966, #94757a) }
 .hot { background: radial-gradient(#5c2358, #c2439a) }
 .positive { color: #161024; background: radial-gradient(circle, #ffd27d 14px, #2a2342 15px) }
 .negative { color: #161024; background: radial-gradient(circle, #86dcff 14px, #2a2342 15px) }
