@@ -52,4 +52,15 @@ await inChromium(async tab => {
   await tab.visit("/?volcano=7");
   assert.deepEqual(await tab.run(figures), ["1 par 2", "±7", "3 goal 8"], "It isn't at rest.");
   assert.equal(await tab.run(listen, 500), 0, "A reload is heard.");
+
+  await tab.run(click, "Replay");
+  await leaveFor("/?volcano=7&replay=3R2R");
+  await goBackToFrozenPage();
+  assert.deepEqual(await tab.run(figures), ["1 par 2", "±7", "3 goal 8"], "Its replay is open.");
+
+  await tab.visit("/?volcano=7&replay=3R2R");
+  await tab.run(click, "Next rest");
+  await leaveFor("/?volcano=8");
+  await goBackToFrozenPage();
+  assert.deepEqual(await tab.run(figures), ["0 par 2", "±11", "0 goal 8"], "It's past its start.");
 });

@@ -7,11 +7,15 @@ import ./keys
 import ./medals { Result }
 import ./pacing { BrowserStopwatch, Stopwatch }
 import ./picture/layout { least_width, panel_width }
+import ./progress
 import ./session
 import ./sky { Sky }
 import ./viewport
 
 with Stopwatch = BrowserStopwatch {}
+
+// Only the player's own gust can earn a medal, so no replay or link can.
+claim never uses progress.record except [session.blow]
 
 view Page() {
   <main

@@ -113,3 +113,13 @@ test "a link of 200 gusts has 201 steps" {
   expect captions.size == 201
   expect captions[200] == "Gust 200 blew layer 1 left. Par is out of reach."
 }
+
+test "no keys in a friend's replay save anything, short of Done" {
+  set_time_limit(120s)
+  tab = open_game("/?volcano=2")
+  blow(tab, "2L", patience: 0s)
+  saved = saved_data(tab)
+  tab.visit("/?volcano=2&replay=2L2L")
+  for move in ["right", "right", "right", "up", "left"] { press_keys(tab, "{move} z r h m v") }
+  expect caption(tab) == opening and saved_data(tab) == saved
+}

@@ -121,6 +121,8 @@ fn arrive(next: Puzzle) {
 
 // The viewer's own game waits for Done, since even opening a kept game can drop it.
 fn watch_sent(next: Puzzle, sent: Game) {
+  claim never uses Storage
+
   begin(next, Game(next.plume))
   @has_refused_link = false
   watching.open_sent(sent)
