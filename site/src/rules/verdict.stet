@@ -46,6 +46,8 @@ fn Standing.finale_by(self, gusts: [Gust]) -> Size? {
   onward = play(@plume, gusts)
   score = try onward.score()
   if score.gusts > @par.gusts - @gusts { return none }
+
+  // This game is the way of going on that shows it.
   prove @is_met_by(onward, score.finale)
   score.finale
 }
