@@ -8,12 +8,12 @@ fn game_at(volcano: Int, gusts: Str) -> Game {
   play(levels[volcano - 1].puzzle().plume, read_gusts(gusts))
 }
 
-// The replay as it is now, and after each move until it stops.
-fn follow(take replay: Replay, move: Move) -> List<Replay> {
-  var seen: List<Replay> = [replay]
+// The replay's step and plume as they are now, and after each move until it stops.
+fn follow(edit replay: Replay, move: Move) -> List<(Step, Plume)> {
+  var seen: List<(Step, Plume)> = [(replay.step, replay.plume())]
   while replay.can_move(move) {
     replay.move(move)
-    seen.push(replay)
+    seen.push((replay.step, replay.plume()))
   }
 
   seen
@@ -21,7 +21,8 @@ fn follow(take replay: Replay, move: Move) -> List<Replay> {
 
 test "a replay has the start, and a step for each bolt and each rest" {
   (volcano, gusts, steps) = each((8, "2L 4L 2L", 10), (7, "3R 2R", 12), (2, "1R 1L", 3))
-  expect follow(Replay.from_start(game_at(volcano, gusts)), :next_step).size == steps
+  var replay = Replay.from_start(game_at(volcano, gusts))
+  expect follow(edit replay, :next_step).size == steps
 }
 
 test "a bolt's costs are those that it met, with the last bolt's channel free" {
@@ -63,8 +64,9 @@ test "the steps of any game, in either direction, are the plumes met in playing 
     (Move.next_step, Move.previous_step, plumes),
     (Move.next_rest, Move.previous_rest, rests),
   ] {
-    seen = follow(Replay.from_start(game), forth)
-    expect seen.map(replay => replay.plume()) == expected
-    expect follow(seen[seen.size - 1], back) == seen.reversed()
+    var replay = Replay.from_start(game)
+    seen = follow(edit replay, forth)
+    expect seen.map(((_, plume)) => plume) == expected
+    expect follow(edit replay, back) == seen.reversed() and replay.game == game
   }
 }
