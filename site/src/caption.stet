@@ -2,8 +2,8 @@
 import ./hints { Hint }
 import ./picture/cells { signed }
 import ./pointer
-import ./rules/game { is_stranded }
-import ./rules/lightning { Bolt, Turn, supply }
+import ./rules/game { Game, is_stranded }
+import ./rules/lightning { Bolt, supply }
 import ./rules/plume { Plume }
 import ./rules/replay { Replay }
 import ./session
@@ -16,7 +16,7 @@ pub view Caption() {
 fn words() -> Text {
   if session.is_forging { return "The mountain stirs…" }
   if watching.replay is some(replay) { return describe_step(replay) }
-  if pointer.forecast is some(turn) { return describe_forecast(turn) }
+  if pointer.forecast is some(ahead) { return describe_price(ahead) + describe_forecast(ahead) }
   if pointer.probe is some(bolt) { return describe_probe(session.game.plume, bolt) }
   if hints.hint is some(hint) { return describe_hint(hint) }
   if session.is_settled and is_stranded(session.game.plume) {
@@ -26,10 +26,15 @@ fn words() -> Text {
   session.place.advice()
 }
 
-fn describe_forecast(turn: Turn) -> Text {
-  if turn.chain.is_empty() { return "Let go to blow this layer. Nothing will flash yet." }
-  ending = if turn.settled.is_clear() { ", and clear the plume!" } else { "." }
-  "Let go to set off {turn.chain.size.with_noun("bolt", "bolts")}{ending}"
+fn describe_price(ahead: Game) -> Text {
+  if pointer.aimed?.cells == 1 { "" } else { "{ahead.turns.size.with_noun("gust", "gusts")}. " }
+}
+
+fn describe_forecast(ahead: Game) -> Text {
+  bolts = ahead.turns.sum(turn => turn.chain.size)
+  if bolts == 0 { return "Let go to blow this layer. Nothing will flash yet." }
+  ending = if ahead.plume.is_clear() { ", and clear the plume!" } else { "." }
+  "Let go to set off {bolts.with_noun("bolt", "bolts")}{ending}"
 }
 
 fn describe_hint(hint: Hint) -> Text {

@@ -4,6 +4,7 @@ import ./atlas { Atlas }
 import ./help { Help }
 import ./hints
 import ./keys
+import ./rules/drag { Haul }
 import ./rules/game { Game }
 import ./rules/plume { Gust, Wind }
 import ./rules/replay { Move }
@@ -32,7 +33,7 @@ view Arrow(gust: Gust) {
     style.top="{center.y}px"
     style.font-size="{viewport.layout.pitch}px"
     disabled={not session.can_blow}
-    on.click={session.blow(gust)}
+    on.click={session.blow(Haul { gust })}
   >
     <Icon name={if gust.wind == :left { icons.chevron_left } else { icons.chevron_right }}/>
   </button>

@@ -10,7 +10,8 @@ pub view Help(on.close) {
     <h2 tabindex="-1" autofocus>"How to play"</h2>
     <p>
       "Cancel every pocket of charge. Drag a layer, or press one of its arrows, to blow it one cell "
-      "sideways. What leaves one end comes in at the other."
+      "sideways. Hold a drag, and it can go up to four cells, at a gust each. What leaves one end "
+      "comes in at the other."
     </p>
     <ul class="legend">
       <li><Cell kind="thin" label="1"/>"Thin ash"</li>

@@ -2,6 +2,7 @@
 import widgets/shortcuts { Command, Listener }
 import ./hints
 import ./pointer
+import ./rules/drag { Haul }
 import ./rules/plume { Gust, Wind }
 import ./rules/replay { Move }
 import ./session
@@ -68,7 +69,11 @@ pub fn press(event: KeyEvent) {
 }
 
 fn blow_chosen(wind: Wind) {
-  if @chosen_layer is some(layer) { session.blow(Gust { layer, wind }) } else { @cursor = 0 }
+  if @chosen_layer is some(layer) {
+    session.blow(Haul { gust: Gust { layer, wind } })
+  } else {
+    @cursor = 0
+  }
 }
 
 fn move_cursor(layers: Int) {

@@ -1,34 +1,26 @@
 // What a mouse or a finger is doing on the canvas: dragging a layer, or pointing at a pocket.
 import ./picture/geometry { Point }
-import ./picture/guides { Lean }
-import ./rules/game { play }
-import ./rules/lightning { Bolt, Turn }
-import ./rules/plume { Gust }
+import ./rules/drag { Drag, Haul }
+import ./rules/game { Game }
+import ./rules/lightning { Bolt }
 import ./rules/reach { nearest_miss }
 import ./session
 import ./viewport
 import ./watching
 
-// A layer moves faster than the pointer, so that a short flick is enough.
-const drag_gain = 1.5
+// For this long, a drag is a swipe.
+const swipe_time = 300ms
 
-// A layer that's let go before it has moved this share of a cell springs back.
-const least_gust = 0.7
+data Grip { pointer_id: Int, start_x: F64, pressed_at: F64, drag: Drag }
 
-data Drag { pointer_id: Int, start_x: F64, lean: Lean }
-
-var drag: Drag? = none
+var grip: Grip? = none
 var pointed_cell: Size? = none
 
-pub live lean: Lean? = @drag?.lean
-live aimed = aimed_gust()
+pub live drag: Drag? = @grip?.drag
+pub live aimed: Haul? = @drag?.haul()
 
 // What would happen if the layer were let go now.
-pub live forecast: Turn? = if @aimed is some(gust) {
-  play(session.game.plume, [gust]).turns.last()
-} else {
-  none
-}
+pub live forecast: Game? = @aimed?.forecast(session.game)
 
 pub live probe: Bolt? = if session.is_settled and @pointed_cell is some(cell) {
   nearest_miss(session.game.plume, cell)
@@ -36,39 +28,52 @@ pub live probe: Bolt? = if session.is_settled and @pointed_cell is some(cell) {
   none
 }
 
-fn aimed_gust() -> Gust? {
-  held = try @lean
-  if held.cells.abs() < least_gust { return none }
-  Gust { layer: held.layer, wind: if held.cells < 0.0 { :left } else { :right } }
-}
-
 pub fn press(event: PointerEvent) {
   // Ctrl and a click open a menu on a Mac, and the release is then never reported.
   if event.button != 0 or event.ctrl or not session.can_blow { return }
-  if @drag is some(held) and held.pointer_id != event.id { return }
+  if @grip is some(held) and held.pointer_id != event.id { return }
   point_at(event)
   layer = viewport.layout.layer_at(event.y) else return
-  @drag = Drag { pointer_id: event.id, start_x: event.x, lean: Lean { layer, cells: 0.0 } }
+  @grip = Grip {
+    pointer_id: event.id,
+    start_x: event.x,
+    pressed_at: event.time_stamp,
+    drag: Drag { layer },
+  }
+
+  end_swipe()
+}
+
+// This needs a timer, since the pointer may have stopped moving by then.
+action end_swipe() {
+  restart if running
+
+  await sleep(swipe_time)
+  if edit @grip is some(held) { held.drag.is_swipe = false }
 }
 
 pub fn move(event: PointerEvent) {
-  held = @drag else return point_at(event)
+  held = @grip else return point_at(event)
   if held.pointer_id != event.id { return }
-  cells = (drag_gain * (event.x - held.start_x) / viewport.layout.pitch).clamp(-1.0, 1.0)
-  @drag = Drag { ..held, lean: Lean { layer: held.lean.layer, cells } }
+  moved = Drag { ..held.drag, offset: (event.x - held.start_x) / viewport.layout.pitch }
+  @grip = Grip { ..held, drag: moved }
 
   // A tap may wobble a little, and still be a tap.
-  if cells.abs() > 0.2 {
+  if moved.slide().abs() > 0.2 {
     @pointed_cell = none
     session.skip_lightning()
   }
 }
 
 pub fn release(event: PointerEvent) {
-  held = @drag else return
+  held = @grip else return
   if held.pointer_id != event.id { return }
-  if @aimed is some(gust) { session.blow(gust, already_moved: held.lean.cells.abs()) }
-  @drag = none
+
+  // A busy page can hear that a swipe has ended only after the timer has gone off.
+  was_quick = event.time_stamp - held.pressed_at < F64(swipe_time.ms())
+  last = Drag { ..held.drag, is_swipe: held.drag.is_swipe or was_quick }
+  if last.haul() is some(haul) { session.blow(haul, already_moved: last.slide().abs()) }
+  @grip = none
 }
 
 // A finger leaves as soon as it's lifted, so what it tapped stays pointed at.
@@ -77,7 +82,7 @@ pub fn leave(event: PointerEvent) {
 }
 
 pub fn cancel() {
-  @drag = none
+  @grip = none
   @pointed_cell = none
 }
 

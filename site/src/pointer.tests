@@ -47,7 +47,7 @@ test "a forecast starts from the plume as it is now, and promises no more than w
   expect figures(tab) == ["3 par 2", "±0", "1 goal 1"]
 }
 
-test "a long drag is still one gust" {
+test "a quick drag is one gust, however long it is" {
   tab = open_game()
   hold_drag(tab, 34, 28)
   tab.pointer_up()

@@ -8,10 +8,10 @@ import ./picture/timetable { long_ago }
 import ./place { Place, from_query }
 import ./progress
 import ./rules/campaign { levels }
+import ./rules/drag { Haul }
 import ./rules/forge { Forge, Puzzle, wild_recipe }
 import ./rules/game { Game, Score }
 import ./rules/link { read_link }
-import ./rules/plume { Gust }
 import ./sound
 import ./watching
 
@@ -35,7 +35,7 @@ tested claim if watching.replay is some(replay) {
 // Seconds since the last gust.
 pub var elapsed = long_ago
 
-// How much of a cell the layer had been dragged before that gust.
+// How many cells the layer had been dragged beyond where that gust found it.
 pub var head_start = 0.0
 
 pub live par = @puzzle.solution.score()
@@ -138,11 +138,13 @@ fn begin(take next: Puzzle, take next_game: Game) {
 }
 
 // A gust that comes during the lightning cuts it short, so the player never has to wait.
-pub fn blow(gust: Gust, already_moved: F64 = 0.0) {
-  if watching.is_open or not @game.blow(gust) { return }
+pub fn blow(haul: Haul, already_moved: F64 = 0.0) {
+  if watching.is_open { return }
+  gusts = haul.blow_in(edit @game)
+  if gusts == 0 { return }
   if @place is :volcano(index) and @game.score() is some(score) { progress.record(index, score) }
   keep_game()
-  @head_start = already_moved
+  @head_start = already_moved - F64(gusts - 1)
   play_turn()
 }
 

@@ -46,7 +46,7 @@ fn paint_frame(pen: Pen, scenery: Scenery) {
     head_start: session.head_start,
     seconds: if is_gentle { 0.0 } else { window.performance.now() / 1000.0 },
     is_gentle,
-    lean: pointer.lean,
+    drag: pointer.drag,
     forecast: pointer.forecast,
     probe: pointer.probe,
     close_calls: @close_calls,

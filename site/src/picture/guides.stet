@@ -6,21 +6,19 @@ import ./geometry { Point }
 import ./layout { Layout }
 import ./paint { Pen, disc, outline, outline_hexagon, stroke, write }
 
-// A layer that's being dragged, and how far to the right it has gone.
-pub data Lean { layer: Size, cells: F64 }
-
 const affordable = "#f3efff"
 const too_costly = "#ff7a70"
 
-// Draws a plain line where each bolt of a turn would go.
-pub fn draw_forecast(pen: Pen, layout: Layout, turn: Turn) {
-  for flash in turn.chain {
-    outline(pen, flash.bolt.path.map(cell => layout.center_of(cell)))
+// Draws a plain line where each bolt of these turns would go.
+pub fn draw_forecast(pen: Pen, layout: Layout, turns: [Turn]) {
+  paths = turns.flat_map(turn => turn.chain.map(flash => flash.bolt.path))
+  for path in paths {
+    outline(pen, path.map(cell => layout.center_of(cell)))
     stroke(pen, 0.12 * layout.pitch, "#4d4590")
   }
 
-  for flash in turn.chain {
-    outline(pen, flash.bolt.path.map(cell => layout.center_of(cell)))
+  for path in paths {
+    outline(pen, path.map(cell => layout.center_of(cell)))
     stroke(pen, 0.035 * layout.pitch, affordable)
   }
 }

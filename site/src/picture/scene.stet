@@ -1,5 +1,6 @@
 // Puts one frame together, from the back to the front.
 import browser
+import ../rules/drag { Drag }
 import ../rules/game { Game }
 import ../rules/grid { column_of, columns, layer_of }
 import ../rules/lightning { Bolt, Turn }
@@ -10,7 +11,7 @@ import ./cells
 import ./clouds
 import ./eruption
 import ./geometry { Point, ease_out }
-import ./guides { Lean }
+import ./guides
 import ./landscape
 import ./layout { Layout }
 import ./paint { Pen, prepaint, stamp }
@@ -31,14 +32,14 @@ pub data Scene {
   plume: read Plume,
   // Seconds since the last gust.
   elapsed: F64,
-  // How much of a cell the layer had been dragged before that gust.
+  // How many cells the layer had been dragged beyond where that gust found it.
   head_start: F64,
   // The clock for the smoke and the sparks.
   seconds: F64,
   // For people who ask for less motion, bolts appear without a blaze.
   is_gentle: Bool,
-  lean: Lean?,
-  forecast: Turn?,
+  drag: Drag?,
+  forecast: read Game?,
   probe: Bolt?,
   close_calls: [Bolt],
 }
@@ -170,8 +171,8 @@ fn Scene.draw_channels(self, pen: Pen, bolts_fired: Size) {
 }
 
 fn Scene.draw_unfired_bolts(self, pen: Pen) {
-  if @forecast is some(turn) { guides.draw_forecast(pen, @layout, turn) }
-  if @lean is not none or @is_gentle or @elapsed < timetable.end_time(@game) { return }
+  if @forecast is some(ahead) { guides.draw_forecast(pen, @layout, ahead.turns) }
+  if @drag is not none or @is_gentle or @elapsed < timetable.end_time(@game) { return }
   for bolt in @close_calls { bolts.draw_feelers(pen, @layout, bolt, @seconds) }
 }
 
@@ -197,7 +198,7 @@ fn Scene.first_cell_of(self, cell: Int) -> Int {
 
 // How many cells to the right of its place a layer is drawn.
 fn Scene.slide_of(self, layer: Int) -> F64 {
-  if @lean is some(held) and held.layer == layer { return held.cells }
+  if @drag is some(held) and held.layer == layer { return held.slide() }
   turn = @game.turns.last() else return 0.0
   if turn.gust.layer != layer { return 0.0 }
   -F64(turn.gust.wind.step) * (1.0 - @head_start)
@@ -207,16 +208,17 @@ fn Scene.slide_of(self, layer: Int) -> F64 {
 // Draws something that rides the wind. As it slides off one end, it fades in at the other.
 fn Scene.draw_in_wind(self, pen: Pen, cell: Int, draw: fn(Point)) {
   slide = @slide_of(layer_of(cell))
-  center = @layout.center_of(cell) + Point { x: slide * @layout.pitch }
-  column = F64(column_of(cell)) + slide
-  overhang = column - column.clamp(0.0, F64(columns - 1))
+  home = F64(column_of(cell))
+  column = (home + slide).floor_mod(F64(columns))
+  center = @layout.center_of(cell) + Point { x: (column - home) * @layout.pitch }
+  overhang = max(column - F64(columns - 1), 0.0)
   pen.save()
   opacity = pen.global_alpha
-  pen.global_alpha = opacity * (1.0 - overhang.abs())
+  pen.global_alpha = opacity * (1.0 - overhang)
   draw(center)
   if overhang != 0.0 {
-    pen.global_alpha = opacity * overhang.abs()
-    draw(center - Point { x: overhang.sign() * F64(columns) * @layout.pitch })
+    pen.global_alpha = opacity * overhang
+    draw(center - Point { x: F64(columns) * @layout.pitch })
   }
 
   pen.restore()

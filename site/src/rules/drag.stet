@@ -12,11 +12,11 @@ const least_gust = 0.7
 
 // `offset` is how far the pointer is to the right of where it was pressed, in cell widths. A drag
 // is a swipe at first, and is then held.
-pub data Drag { layer: Size, offset: F64 = 0.0, is_held: Bool = false }
+pub data Drag { layer: Size, offset: F64 = 0.0, is_swipe: Bool = true }
 
 // How many cells to the right the layer has gone.
 pub fn Drag.slide(self) -> F64 {
-  if @is_held and @offset.abs() > 1.0 {
+  if not @is_swipe and @offset.abs() > 1.0 {
     @offset.clamp(-F64(longest_drag), F64(longest_drag))
   } else {
     (flick_gain * @offset).clamp(-1.0, 1.0)

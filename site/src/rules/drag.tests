@@ -9,7 +9,7 @@ test "a held drag is rounded to whole cells, from a half up, and is four at most
   for (distance, cells) in [
     (0.47, 1), (1.0, 1), (1.49, 1), (1.5, 2), (2.49, 2), (2.5, 3), (3.5, 4), (4.5, 4), (900.0, 4),
   ] {
-    drag = Drag { layer: 2, offset: F64(wind.step) * distance, is_held: true }
+    drag = Drag { layer: 2, offset: F64(wind.step) * distance, is_swipe: false }
     expect drag.haul() == haul(gust, cells)
   }
 }
@@ -21,13 +21,13 @@ test "a swipe is one gust, however long it is" {
 }
 
 test "a short drag springs back, whether or not it's held" {
-  expect Drag { layer: 0, offset: each(-0.46, 0.0, 0.46), is_held: each(false, true) }.haul()
+  expect Drag { layer: 0, offset: each(-0.46, 0.0, 0.46), is_swipe: each(false, true) }.haul()
     is none
 }
 
 test "a layer leads the pointer for one cell, and then follows it only if it's held" {
   offsets = [0.5, 0.75, 1.0, 1.25, -2.5, 6.0, -6.0]
-  expect offsets.map(offset => Drag { layer: 0, offset, is_held: true }.slide())
+  expect offsets.map(offset => Drag { layer: 0, offset, is_swipe: false }.slide())
     == [0.75, 1.0, 1.0, 1.25, -2.5, 4.0, -4.0]
   expect offsets.map(offset => Drag { layer: 0, offset }.slide())
     == [0.75, 1.0, 1.0, 1.0, -1.0, 1.0, -1.0]
