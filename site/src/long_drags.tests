@@ -167,3 +167,40 @@ test "the forecast draws and counts the bolts of every gust, and not just the la
   expect forecast == (earlier + last).sorted().filter(cell => symbols[cell] is '.' | '#')
   expect forecast.any(cell => earlier.has(cell)) and forecast.any(cell => last.has(cell))
 }
+
+test "each gust's bolts are shown in turn, and the result waits for the last" {
+  tab = open_game("/?volcano=6")
+  hold(tab, 2, -2.0)
+  expect caption(tab) == "2 gusts. Let go to set off 4 bolts, and clear the plume!"
+  tab.set_frame_rate(20)
+  tab.pointer_up()
+  var seen = List<Text>()
+  while tab.count(css(".result")) == 0 {
+    expect figures(tab)[0] == "2 par 2"
+    now = figures(tab)[1..].join(", ").replace(" goal 5", "")
+    if seen.last() != now { seen.push(now) }
+    wait(100ms)
+  }
+
+  expect seen == ["±10, 0", "±8, 1", "±8, 0", "±6, 1", "±3, 2", "±0, 3"]
+  expect tab.is_visible("Cleared in 2 gusts, ending with 3 bolts")
+}
+
+test "a gust, Undo or Restart cuts short all of a long drag's lightning" {
+  set_time_limit(120s)
+  (key, gusts) = each(("right", "1L 1L 1L 1L 2R"), ("z", "1L 1L 1L"), ("r", ""))
+  tab = open_game("/?volcano=7")
+  press_keys(tab, "down down")
+  hold(tab, 1, -4.0)
+  before = figures(tab)[1]
+  tab.pointer_up()
+
+  // The first of the four gusts has three bolts, and none has been seen yet.
+  expect figures(tab)[..2] == ["4 par 2", before]
+  tab.press(key)
+  wait(1s)
+  left = (figures(tab), drawn_plume(tab))
+  tab.press("r")
+  blow(tab, gusts, patience: 1s)
+  expect left == (figures(tab), drawn_plume(tab))
+}

@@ -1,4 +1,4 @@
-// The game that's being played, and how much of its last turn has been shown.
+// The game that's being played, and how much of its lightning has been shown.
 import browser
 import router
 import extra/undo { History }
@@ -11,6 +11,7 @@ import ./rules/campaign { levels }
 import ./rules/drag { Haul }
 import ./rules/forge { Forge, Puzzle, wild_recipe }
 import ./rules/game { Game, Score }
+import ./rules/lightning { Turn }
 import ./rules/link { read_link }
 import ./sound
 import ./watching
@@ -32,7 +33,12 @@ tested claim if watching.replay is some(replay) {
   replay.game.start == @puzzle.plume and (watching.is_sent or replay.game == @game)
 }
 
-// Seconds since the last gust.
+// A long drag blows its gusts at once, and they're shown one after another. This many are waiting.
+var turns_waiting: Size = 0
+pub live turns_begun = Size(@game.turns.size - @turns_waiting)
+live turn_shown: Turn? = @game.turns[..@turns_begun].last()
+
+// Seconds since the gust that's being shown.
 pub var elapsed = long_ago
 
 // How many cells the layer had been dragged beyond where that gust found it.
@@ -42,11 +48,13 @@ pub live par = @puzzle.solution.score()
 pub live is_forging = @puzzle.plume.is_clear()
 
 // What's shown follows a replay's step, and otherwise the lightning.
-pub live shown = watching.replay?.plume() else timetable.plume_at(@game, @elapsed)
+pub live shown = watching.replay?.plume() else timetable.plume_at(@game.start, @turn_shown, @elapsed)
 pub live gusts_shown = watching.replay?.step.gusts else @game.turns.size
-pub live bolts_fired = watching.replay?.chain_so_far() else timetable.bolts_fired(@game, @elapsed)
 
-pub live is_settled = @elapsed >= timetable.end_time(@game)
+pub live bolts_fired =
+  watching.replay?.chain_so_far() else timetable.bolts_fired(@turn_shown, @elapsed)
+
+pub live is_settled = @turns_waiting == 0 and @elapsed >= timetable.end_time(@turn_shown)
 pub live can_blow = not @game.plume.is_clear() and not watching.is_open
 pub live can_undo = not @game.turns.is_empty() or @put_aside.can_undo()
 
@@ -144,8 +152,13 @@ pub fn blow(haul: Haul, already_moved: F64 = 0.0) {
   if gusts == 0 { return }
   if @place is :volcano(index) and @game.score() is some(score) { progress.record(index, score) }
   keep_game()
-  @head_start = already_moved - F64(gusts - 1)
-  play_turn()
+
+  // The drag has shown all that there is to see of the gusts before the first bolt.
+  added = @game.turns[@game.turns.size - gusts..]
+  quiet = added.find_where(turn => not turn.chain.is_empty()) else gusts - 1
+  @turns_waiting = gusts - quiet - 1
+  @head_start = already_moved - F64(quiet)
+  play_turns()
 }
 
 pub fn take_back() {
@@ -209,17 +222,18 @@ pub fn close_replay() {
 }
 
 pub fn skip_lightning() {
-  play_turn.stop()
+  play_turns.stop()
+  @turns_waiting = 0
   @elapsed = long_ago
 }
 
-action play_turn() {
+action play_turns() {
   restart if running
 
   @elapsed = 0.0
   sound.gust()
   var last_frame = await Window.next_frame()
-  while @elapsed < timetable.end_time(@game) + timetable.sunrise_time {
+  while @elapsed < timetable.end_time(@turn_shown) + timetable.sunrise_time {
     now = await Window.next_frame()
 
     // A hidden tab gets no frames, and its lightning waits for the player to come back.
@@ -235,4 +249,9 @@ fn advance(seconds: F64) {
   @elapsed += seconds
   if @bolts_fired > fired_before { sound.thunder(@bolts_fired - 1) }
   if @final_score is not none and not was_settled { sound.sunrise() }
+  if @turns_waiting > 0 and @elapsed >= timetable.end_time(@turn_shown) {
+    @turns_waiting -= 1
+    (@elapsed, @head_start) = (0.0, 0.0)
+    sound.gust()
+  }
 }

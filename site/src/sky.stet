@@ -39,7 +39,7 @@ fn paint_frame(pen: Pen, scenery: Scenery) {
   is_gentle = Window.matches_media("(prefers-reduced-motion: reduce)")
   frame = Scene {
     layout: viewport.layout,
-    game: session.game,
+    played: session.game.turns[..session.turns_begun],
     replay: watching.replay,
     plume: session.shown,
     elapsed: session.elapsed,

@@ -25,12 +25,13 @@ const cloud_size = 1.56
 // All that a frame shows.
 pub data Scene {
   layout: Layout,
-  game: read Game,
+  // The game's turns, as far as the one that's being shown.
+  played: [Turn],
   // If there's a replay, its step is drawn in the game's place.
   replay: read Replay?,
   // The plume as far as the lightning or the replay has got.
   plume: read Plume,
-  // Seconds since the last gust.
+  // Seconds since that turn's gust.
   elapsed: F64,
   // How many cells the layer had been dragged beyond where that gust found it.
   head_start: F64,
@@ -65,13 +66,13 @@ pub fn Scenery.new(layout: Layout, sharpness: F64) -> Scenery {
 
 pub fn Scene.draw(self, pen: Pen, scenery: Scenery) {
   if @replay is some(replay) { return @draw_step(pen, scenery, replay) }
-  daylight = timetable.daylight(@game, @elapsed)
+  daylight = timetable.daylight(@played.last(), @elapsed)
   @draw_backdrop(pen, scenery, daylight)
   if daylight < 1.0 {
     pen.global_alpha = 1.0 - daylight
     @draw_ash(pen, scenery)
     @draw_hot_cells(pen)
-    @draw_channels(pen, timetable.bolts_fired(@game, @elapsed))
+    @draw_channels(pen, timetable.bolts_fired(@played.last(), @elapsed))
     @draw_unfired_bolts(pen)
     @draw_pockets(pen)
     pen.global_alpha = 1
@@ -103,7 +104,7 @@ fn Scene.draw_step(self, pen: Pen, scenery: Scenery, replay: Replay) {
 
 // The turns that have led to what's shown.
 fn Scene.turns(self) -> [Turn] {
-  if @replay is some(replay) { replay.game.turns[..replay.step.gusts] } else { @game.turns[..] }
+  if @replay is some(replay) { replay.game.turns[..replay.step.gusts] } else { @played }
 }
 
 fn Scene.draw_backdrop(self, pen: Pen, scenery: Scenery, daylight: F64) {
@@ -142,7 +143,7 @@ fn Scene.draw_pockets(self, pen: Pen) {
 }
 
 fn Scene.draw_hot_cells(self, pen: Pen) {
-  latest = @game.turns.last() else return
+  latest = @played.last() else return
   for cell, heat in @plume.heat {
     if heat == 0 { continue }
 
@@ -150,7 +151,7 @@ fn Scene.draw_hot_cells(self, pen: Pen) {
     opacity = if latest.blown.heat[cell] > 0 {
       1.0
     } else {
-      1.0 - timetable.afterglow(@game, @elapsed)
+      1.0 - timetable.afterglow(@played.last(), @elapsed)
     }
 
     bolts.draw_hot_cell(pen, @layout.center_of(cell), @layout.pitch, heat, opacity)
@@ -172,16 +173,16 @@ fn Scene.draw_channels(self, pen: Pen, bolts_fired: Size) {
 
 fn Scene.draw_unfired_bolts(self, pen: Pen) {
   if @forecast is some(ahead) { guides.draw_forecast(pen, @layout, ahead.turns) }
-  if @drag is not none or @is_gentle or @elapsed < timetable.end_time(@game) { return }
+  if @drag is not none or @is_gentle or @elapsed < timetable.end_time(@played.last()) { return }
   for bolt in @close_calls { bolts.draw_feelers(pen, @layout, bolt, @seconds) }
 }
 
 fn Scene.draw_chain(self, pen: Pen) {
-  turn = @game.turns.last() else return
-  afterglow = timetable.afterglow(@game, @elapsed)
+  turn = @played.last() else return
+  afterglow = timetable.afterglow(@played.last(), @elapsed)
   if afterglow <= 0.0 { return }
   var strikes = List<bolts.Strike>()
-  for bolt, flash in turn.chain[..timetable.bolts_fired(@game, @elapsed)] {
+  for bolt, flash in turn.chain[..timetable.bolts_fired(@played.last(), @elapsed)] {
     age = if @is_gentle { timetable.long_ago } else { @elapsed - timetable.strike_time(bolt) }
     strikes.push(bolts.Strike { flash, age })
   }
@@ -199,7 +200,7 @@ fn Scene.first_cell_of(self, cell: Int) -> Int {
 // How many cells to the right of its place a layer is drawn.
 fn Scene.slide_of(self, layer: Int) -> F64 {
   if @drag is some(held) and held.layer == layer { return held.slide() }
-  turn = @game.turns.last() else return 0.0
+  turn = @played.last() else return 0.0
   if turn.gust.layer != layer { return 0.0 }
   -F64(turn.gust.wind.step) * (1.0 - @head_start)
     * (1.0 - ease_out(@elapsed / timetable.slide_time))
