@@ -48,7 +48,9 @@ pub live par = @puzzle.solution.score()
 pub live is_forging = @puzzle.plume.is_clear()
 
 // What's shown follows a replay's step, and otherwise the lightning.
-pub live shown = watching.replay?.plume() else timetable.plume_at(@game.start, @turn_shown, @elapsed)
+pub live shown =
+  watching.replay?.plume() else timetable.plume_at(@game.start, @turn_shown, @elapsed)
+
 pub live gusts_shown = watching.replay?.step.gusts else @game.turns.size
 
 pub live bolts_fired =
