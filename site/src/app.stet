@@ -7,6 +7,7 @@ import ./keys
 import ./medals { Result }
 import ./pacing { BrowserStopwatch, Stopwatch }
 import ./picture/layout { least_width, panel_width }
+import ./pointer
 import ./progress
 import ./session
 import ./sky { Sky }
@@ -16,6 +17,9 @@ with Stopwatch = BrowserStopwatch {}
 
 // Only the player's own gust can earn a medal, so no replay or link can.
 claim never uses progress.record except [session.blow]
+
+// A drag costs nothing until it's let go. The only other gusts are those of the keys and arrows.
+claim never uses session.blow except [pointer.release, keys.press, controls.Arrows]
 
 view Page() {
   <main

@@ -1,6 +1,10 @@
 // What a drag of a layer asks for, and what letting go of it does.
-import ./game { Game, play }
+import ./game { Game, play, plume_at }
+import ./grid { column_of, columns, layer_of }
+import ./lightning { one_chain_is_lawful }
 import ./plume { Gust }
+
+part proofs/drag
 
 const longest_drag = 4
 
@@ -28,10 +32,23 @@ pub data Haul { gust: Gust, cells: Size = 1 }
 
 // Returns none if the layer would spring back.
 pub fn Drag.haul(self) -> Haul? {
+  claim if result is some(haul) {
+    haul.gust.layer == @layer and 1 <= haul.cells <= if @is_swipe { 1 } else { 4 }
+  }
+
+  claim if not @is_swipe and 1.0 <= @offset.abs() <= 4.0 {
+    result is some(haul) and (F64(haul.cells * haul.gust.wind.step) - @offset).abs() <= 0.5001
+  }
+
   distance = @slide().abs()
   if distance < least_gust { return none }
   cells = try distance.round().to_int(1, longest_drag)
   Haul { gust: Gust { layer: @layer, wind: if @offset < 0.0 { :left } else { :right } }, cells }
+}
+
+spec fn carried(gust: Gust, cells: Int, cell: Size) -> Int {
+  if layer_of(cell) != gust.layer { return cell }
+  gust.layer * columns + (column_of(cell) + cells * gust.wind.step).floor_mod(columns)
 }
 
 // The turns that `blow_in` would add to this game, as a game of their own.
@@ -39,9 +56,25 @@ pub fn Haul.forecast(self, game: Game) -> Game { play(game.plume, List.filled(@c
 
 // Returns how many gusts it cost, which is fewer than its cells if one of them clears the plume.
 pub fn Haul.blow_in(self, edit game: Game) -> Size {
-  for blown in 0..@cells {
-    if not game.blow(@gust) { return blown }
+  spec before = old game.turns.size
+  claim game.start == old game.start and game.turns[..before] == old game.turns
+  claim game.turns.size == before + result and result <= @cells
+  claim every turn in game.turns[before..] { turn.gust == @gust }
+  claim result == @cells or game.plume.is_clear() or @gust.layer >= game.plume.layer_count()
+
+  // The player pays for just the cells that the layer moved, and no other layer moves.
+  claim every cell in 0..old game.plume.cell_count() {
+    game.plume.ash[carried(@gust, result, cell)] == old game.plume.ash[cell]
   }
 
-  @cells
+  // It adds just the turns of the forecast, with each bolt, and leaves just its plume.
+  spec ahead = @forecast(old game)
+  claim if @gust.layer < old game.plume.layer_count() {
+    game.turns[before..] == ahead.turns and game.plume == ahead.plume
+  }
+
+  var blown: Size = 0
+  while blown < @cells and game.blow(@gust) { blown += 1 }
+  proof if @gust.layer < game.plume.layer_count() { stops_alike(game, before, ahead, self) }
+  blown
 }
