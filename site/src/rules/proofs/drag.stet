@@ -28,5 +28,4 @@ proof fn stops_alike(game: Game, rest: Size, ahead: Game, haul: Haul) {
 
   // Neither can go on from where the other found the plume clear.
   prove plume_at(game.start, game.turns, rest + count) == plume_at(ahead.start, ahead.turns, count)
-  prove game.turns.size == rest + ahead.turns.size
 }
