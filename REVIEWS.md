@@ -71,3 +71,80 @@ All on the built page in headless Chromium, with emulated touch, unless it says 
 - The forge, built as a native program, on about 2,000 numbers. All ended. The one with the most
   steps, 30644, took 7 seconds to open on a busy machine.
 - Not tried: other browsers, a real phone, a screen reader, the sound, and killing the browser.
+
+## 2027-01-08, second review, at 619bfbb
+
+This looked where the review above didn't, and the code is the same. It found four more bugs. The
+first three need storage to be full, which was done as above, and the last is slight.
+
+### Bugs
+
+**4. When storage is nearly full, a wild game that was just played is lost whole.**
+
+- Input: on Redoubt blow 1L 4R. Blow 1L on each of `?wild=1` to `?wild=10`, in that order. Open
+  `?wild=1`, fill storage, and blow 1L five times, which brings the warning. Choose Redoubt from
+  Volcanoes and press Restart, which frees a little room. Choose Wild plume, blow 1L, and go Back
+  twice, to wild plume 1. The page isn't reloaded after storage is filled.
+- Right: Gusts 6. README.md says that the page holds an unsaved game while it's open, and keeps the
+  ten wild games that changed most recently. This one is the second most recent. The same steps with
+  room in storage give Gusts 6, and drop wild plume 2.
+- Seen: Gusts 0. The five held gusts are gone, and so is the one that had been saved. Wild plumes 2
+  to 10, which are all older, keep their games.
+
+**5. An old change that couldn't be saved overwrites another tab's later win or Restart.**
+
+- Input: fill storage. In tab A, blow 1L 4R on Redoubt, and make room. In tab B, clear Redoubt by
+  3R 2R. In tab A, choose Merapi and blow 1L. Reload tab B.
+- Right: Redoubt is at its start. README.md says that of two tabs at one place, the later change is
+  kept, and that a cleared plume has no game to keep.
+- Seen: Redoubt opens on tab A's older game, with Gusts 2. The medals are safe. The same happens if
+  tab B blows 5L and presses Restart, which gives Gusts 0 when storage was never full.
+
+**6. Mute also brings up the warning that covers the buttons.** This is bug 3, with no win needed.
+
+- Input: at 390 by 800, fill storage, open Redoubt and press Mute.
+- Right: nothing scrolls or is covered, as README.md says of that size.
+- Seen: the warning covers the whole toolbar and the caption, and the page scrolls.
+
+**7. A low window that's just over 640 wide can go without its panel.**
+
+- Input: in a browser whose scroll bars take up room, open Hunga Tonga at 600 by 400, and widen the
+  window to 645. Or open it at 650 by 330.
+- Right: the panel, which README.md gives to a window that's under 520 high and at least 640 wide.
+  A window that's lowered from 645 by 600 to 645 by 400 gets it, and doesn't scroll.
+- Seen: no panel, and a page 520 high, which has to be scrolled to reach the buttons.
+
+### For the owner to decide
+
+- **Should the result take the focus from a button that the player has chosen?** On Redoubt, blow
+  3R 2R, and Tab to Replay during the lightning. When the result comes, the focus jumps to Next
+  volcano, so Enter leaves. A won game isn't kept, so after Back it can't be replayed or shared.
+- **Should a screen reader be told of a gust, and of the chosen layer?** On Redoubt, press Down, Down,
+  Up and Left. Three bolts fire, but no live region changes, and the chosen layer is marked only by
+  its color. This was read from the page's accessibility tree and markup, with no real screen reader.
+- **Should the arrows show in a light high-contrast theme?** With forced colors emulated, the arrows
+  and the toolbar's icons are black on the night sky, and can hardly be seen.
+- **Should Z, R, H, M and V work on a keyboard that isn't Latin?** With a Russian layout's key
+  events, the Z key doesn't undo. The other four weren't tried.
+
+### What was tried
+
+All on the built page in headless Chromium.
+
+- About 14,500 random keys, clicks, drags, resizes, Backs and Forwards, with no wait for lightning,
+  hints or the forge. Nothing panicked. This looked only for crashes, and checked no answers. Some
+  resizes raise a "ResizeObserver loop" error, which the player doesn't see.
+- Double clicks and taps on buttons that are replaced under the pointer, a held Enter, keys after the
+  focused button is disabled, Caps Lock, wide fingers beside an arrow, a pen, and drags on a scrolled
+  page or after Select All. Each did no harm.
+- Sixteen odd or damaged saves, with huge numbers and 20,000 nested lists. None cost another record.
+  A page that's thawed by Back shows the medals and Mute that were set meanwhile, and keeps them.
+- Killing the browser. After 1 second the medals and gusts were lost, as README.md warns. After 10
+  and 70 seconds they were kept.
+- Ten window sizes, in play, in a replay, at a result and with the footer's warnings, and turning a
+  phone back and forth. Nothing overlapped, and only 667 by 331 scrolled, by 9 pixels.
+- Hints off the known solution on four of the largest volcanoes, each under 2 seconds. That sound
+  starts after a first swipe, held drag, key or click. Copy link without the clipboard API.
+- Drags of 0.2 to 0.7 seconds, at full speed and six times slower. Each did as its forecast said. On
+  the slowed page, a hold of 0.35 seconds was still forecast and blown as a swipe.
+- Not tried: other browsers, a real phone, a real screen reader, and listening to the sound.
