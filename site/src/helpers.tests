@@ -34,6 +34,13 @@ pub fn caption(tab: BrowserTab) -> Text { tab.texts(css(".caption")).join("") }
 
 pub fn title(tab: BrowserTab) -> Text { tab.texts(css(".place")).join("") }
 
+pub fn says_unsaved(tab: BrowserTab) -> Bool { tab.has_text(css("body"), "couldn't be saved") }
+
+pub fn choose(tab: BrowserTab, volcano: Int) {
+  tab.click("Volcanoes")
+  tab.click(css(".volcano:nth-child({volcano})"))
+}
+
 pub fn medals_listed(tab: BrowserTab) -> Int {
   tab.click("Volcanoes")
   count = tab.count(css(".volcano .earned"))

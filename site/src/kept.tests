@@ -1,7 +1,7 @@
 import test_tabs { BrowserTab, css, wait }
 import ./helpers {
-  SlowStopwatch, blow, caption, description, drawn_heat, drawn_lightning, drawn_plume, figures,
-  medals_listed, open_game, title,
+  SlowStopwatch, blow, caption, choose, description, drawn_heat, drawn_lightning, drawn_plume, figures,
+  medals_listed, open_game, says_unsaved, title,
 }
 import ./pacing { Stopwatch }
 
@@ -9,11 +9,6 @@ with test_tabs
 
 const redoubt = "/?volcano=7"
 const merapi = "/?volcano=8"
-
-fn choose(tab: BrowserTab, volcano: Int) {
-  tab.click("Volcanoes")
-  tab.click(css(".volcano:nth-child({volcano})"))
-}
 
 test "a game that's left during the lightning can be finished after a reload, and scores the same" {
   set_time_limit(120s)
@@ -194,8 +189,6 @@ test "a wild plume's game waits for the forge, whatever is pressed meanwhile"
   wait(6s)
   expect figures(tab)[0] == "1 par 3"
 }
-
-fn says_unsaved(tab: BrowserTab) -> Bool { tab.has_text(css("body"), "couldn't be saved") }
 
 test "when storage is full, the page says so, plays on, and saves the game once there's room" {
   set_time_limit(120s)
