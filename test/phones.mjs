@@ -3,42 +3,7 @@
 // can be read.
 import assert from "node:assert/strict";
 import { eventually, inChromium } from "./support/chromium.mjs";
-import { click } from "./support/in_page.mjs";
-
-// This runs in the page. The board reaches to its arrows, and half a cell above and below them.
-function findFaults() {
-  const page = document.documentElement;
-  const faults = [];
-  if (page.scrollWidth > innerWidth || page.scrollHeight > innerHeight) faults.push("it scrolls");
-
-  const arrows = [...document.querySelectorAll(".arrow")].map(it => it.getBoundingClientRect());
-  const board = {
-    left: Math.min(...arrows.map(box => box.left)),
-    right: Math.max(...arrows.map(box => box.right)),
-    top: arrows[0].top - 0.2 * arrows[0].height,
-    bottom: arrows.at(-1).bottom + 0.2 * arrows[0].height,
-  };
-
-  const parts = [{ name: "the board", box: board }];
-  const others = "hgroup, .figures, .notice, .caption, .result, .toolbar > button, .stepper button";
-  for (const element of document.querySelectorAll(others)) {
-    const name = element.ariaLabel ?? element.textContent;
-    parts.push({ name, box: element.getBoundingClientRect() });
-    if (element.scrollWidth > element.clientWidth) faults.push(`${name} spills`);
-  }
-
-  parts.forEach(({ name, box }, at) => {
-    const isInside = box.left >= 0 && box.top >= 0 && box.right <= innerWidth && box.bottom <= innerHeight;
-    if (!isInside) faults.push(`${name} is cut off`);
-    for (const other of parts.slice(0, at)) {
-      const across = Math.min(box.right, other.box.right) - Math.max(box.left, other.box.left);
-      const down = Math.min(box.bottom, other.box.bottom) - Math.max(box.top, other.box.top);
-      if (across > 0.1 && down > 0.1) faults.push(`${name} covers ${other.name}`);
-    }
-  });
-
-  return faults;
-}
+import { click, findFaults } from "./support/in_page.mjs";
 
 // The numbers that the next frame writes on the canvas.
 async function watchWriting() {

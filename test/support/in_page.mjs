@@ -39,3 +39,65 @@ export function click(label) {
   const buttons = [...document.querySelectorAll("button")];
   buttons.find(button => (button.ariaLabel ?? button.textContent.trim()) === label).click();
 }
+
+// What scrolls, is cut off or is covered. The board reaches to its arrows, and half a cell above and
+// below them.
+export function findFaults() {
+  const page = document.documentElement;
+  const faults = [];
+  if (page.scrollWidth > innerWidth || page.scrollHeight > innerHeight) faults.push("it scrolls");
+
+  const arrows = [...document.querySelectorAll(".arrow")].map(it => it.getBoundingClientRect());
+  const board = {
+    left: Math.min(...arrows.map(box => box.left)),
+    right: Math.max(...arrows.map(box => box.right)),
+    top: arrows[0].top - 0.2 * arrows[0].height,
+    bottom: arrows.at(-1).bottom + 0.2 * arrows[0].height,
+  };
+
+  const parts = [{ name: "the board", box: board }];
+  const others = "hgroup, .figures, .notice, .caption, .result, .toolbar > button, .stepper button";
+  for (const element of document.querySelectorAll(others)) {
+    const name = element.ariaLabel ?? element.textContent;
+    parts.push({ name, box: element.getBoundingClientRect() });
+    if (element.scrollWidth > element.clientWidth) faults.push(`${name} spills`);
+  }
+
+  parts.forEach(({ name, box }, at) => {
+    const isInside = box.left >= 0 && box.top >= 0 && box.right <= innerWidth && box.bottom <= innerHeight;
+    if (!isInside) faults.push(`${name} is cut off`);
+    for (const other of parts.slice(0, at)) {
+      const across = Math.min(box.right, other.box.right) - Math.max(box.left, other.box.left);
+      const down = Math.min(box.bottom, other.box.bottom) - Math.max(box.top, other.box.top);
+      if (across > 0.1 && down > 0.1) faults.push(`${name} covers ${other.name}`);
+    }
+  });
+
+  // This finds a cover that isn't one of the page's own parts.
+  for (const button of document.querySelectorAll("footer button:enabled")) {
+    const { x, y, width, height } = button.getBoundingClientRect();
+    const topmost = document.elementFromPoint(x + width / 2, y + height / 2);
+    if (!button.contains(topmost)) faults.push(`${button.textContent} can't be pressed`);
+  }
+
+  return faults;
+}
+
+// Grows a key of its own until no more fits.
+export function fillStorage() {
+  let filler = "";
+  for (let more = 2 ** 23; more >= 1; more /= 2) {
+    try {
+      localStorage.filler = filler + "x".repeat(more);
+      filler = localStorage.filler;
+    } catch {}
+  }
+}
+
+// This runs before the page does, and refuses it any storage, as a browser's settings can.
+export function blockStorage() {
+  const get = () => {
+    throw new DOMException("Access is denied for this document.", "SecurityError");
+  };
+  for (const area of ["localStorage", "sessionStorage"]) Object.defineProperty(window, area, { get });
+}
