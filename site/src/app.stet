@@ -37,7 +37,7 @@ view Page() {
     </header>
     <Arrows/>
     <footer>
-      if kept.has_failed {
+      if kept.has_unsaved or progress.has_unsaved {
         <p class="notice" role="alert">"Your changes couldn't be saved on this device."</p>
       }
       if session.has_refused_link {

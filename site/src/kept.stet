@@ -14,7 +14,7 @@ const recent_key = "recent-wild"
 data Unsaved { place: Place, text: Text?, stale: Text? }
 
 var unsaved = List<Unsaved>()
-pub live has_failed = not @unsaved.is_empty()
+pub live has_unsaved = @unsaved.any(change => change.text != change.stale)
 
 fn key_of(place: Place) -> Text {
   match place {

@@ -11,7 +11,8 @@ Best is Json
 data Progress { by_volcano: Map<Text, Best> = Map() }
 Progress is Json { is_saved = true }
 
-live saved = storage.slot("progress", Progress {}, from_text: read_progress)
+live saved = storage.slot("progress", Progress {}, from_text: read_progress, shows_notice: false)
+pub live has_unsaved = @saved.has_failed
 
 fn read_progress(text: Str) -> Progress? { json.try_decode<Progress>(text) else salvage(text) }
 

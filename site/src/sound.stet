@@ -7,7 +7,8 @@ import storage
 const scale = [0, 3, 5, 7, 10]
 const noise_seconds = 3
 
-live muting = storage.slot("muted", false)
+// A choice that can't be saved still holds while the page is open, which isn't worth a warning.
+live muting = storage.slot("muted", false, shows_notice: false)
 pub live is_muted = @muting.value
 
 data Speaker { context: AudioContext, volume: GainNode, noise: AudioBuffer }
