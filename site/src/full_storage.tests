@@ -1,5 +1,5 @@
 import test_tabs { BrowserTab, css, role }
-import ./helpers { blow, open_game, says_unsaved }
+import ./helpers { blow, choose, figures, medals_listed, open_game, says_unsaved }
 
 with test_tabs
 
@@ -30,4 +30,50 @@ test "a wild plume that's back at its start has nothing to warn of" {
   expect says_unsaved(tab)
   tab.click("Undo")
   expect not says_unsaved(tab)
+}
+
+// Plays these gusts in a new tab while storage is full, and then makes room.
+fn play_unsaved(address: Str, gusts: Str) -> BrowserTab {
+  tab = open_game(address)
+  tab.set_storage_full(true)
+  blow(tab, gusts)
+  tab.set_storage_full(false)
+  expect says_unsaved(tab)
+  tab
+}
+
+test "unsaved medals and later ones join another tab's" {
+  set_time_limit(120s)
+  first = play_unsaved("/", "1R")
+  blow(open_game("/?volcano=2"), "2L 2L", patience: 0s)
+  expect medals_listed(first) == 6
+  for volcano in [3, 4] {
+    choose(first, volcano)
+    blow(first, "1R 1R", patience: 0s)
+  }
+
+  expect not says_unsaved(first) and medals_listed(first) == 12
+  first.reload()
+  expect not says_unsaved(first) and medals_listed(first) == 12
+}
+
+test "unsaved medals are saved at the next gust, and not before" {
+  set_time_limit(120s)
+  tab = play_unsaved("/", "1R")
+  tab.click("Next volcano")
+  expect says_unsaved(tab)
+  blow(tab, "1R", patience: 0s)
+  expect not says_unsaved(tab)
+  tab.reload()
+  expect medals_listed(tab) == 3 and figures(tab)[0] == "1 par 2"
+}
+
+test "a volcano keeps one tab's fewest gusts and the other's longest finale" {
+  set_time_limit(120s)
+  first = play_unsaved("/?volcano=6", "2L 2L")
+  blow(open_game("/?volcano=6"), "4R 4R 3R", patience: 0s)
+  choose(first, 8)
+  blow(first, "1L", patience: 0s)
+  first.reload()
+  expect medals_listed(first) == 3
 }
