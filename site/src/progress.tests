@@ -1,6 +1,7 @@
 import json { Sample }
+import random
 import test_tabs { css, wait }
-import ./helpers { blow, figures, medals_listed, open_game, title }
+import ./helpers { blow, choose, figures, medals_listed, open_game, says_unsaved, title }
 
 with test_tabs
 
@@ -169,4 +170,70 @@ test "a record that a strict reader would choke on costs no other, even under th
   )
   name = each(`"Taal"`, `"Etna"`, `"\ud800"`)
   expect read_with("{name}:{record}", each(0..3), good)?.by_volcano == good
+}
+
+// The last one is a gust and its Undo, which change a game and leave none to be saved.
+table Deed   | volcano: Int | gusts: Str | best: Best? {
+  stromboli  | 1            | "1R"       | Best { fewest_gusts: 1, longest_finale: 1 }
+  quick_taal | 6            | "2L 2L"    | Best { fewest_gusts: 2, longest_finale: 3 }
+  grand_taal | 6            | "4R 4R 3R" | Best { fewest_gusts: 3, longest_finale: 5 }
+  no_win     | 8            | "1L"       | none
+}
+
+data Visit { tab: Int, deed: Deed, is_full: Bool }
+
+// A visit takes a second or two, which is too slow for the hundreds of inputs that a test with
+// parameters gets.
+fn draw_visits(seed: Int) -> List<Visit> {
+  var rng = random.new(seed)
+  List.filled_by(5, _ => Visit {
+    tab: rng.below(2),
+    deed: Deed.all[rng.below(4)],
+    is_full: rng.below(3) > 0,
+  })
+}
+
+fn records_of(deeds: [Deed]) -> Map<Text, Best> {
+  var records = Map<Text, Best>()
+  for volcano in [1, 6] {
+    wins = deeds.filter(deed => deed.volcano == volcano).filter_map(deed => deed.best)
+    records[levels[volcano - 1].name] = Best {
+      fewest_gusts: wins.map(win => win.fewest_gusts).min() else continue,
+      longest_finale: wins.map(win => win.longest_finale).max() else continue,
+    }
+  }
+
+  records
+}
+
+fn medals_of(deeds: [Deed]) -> Int {
+  taal = deeds.has(:quick_taal) or deeds.has(:grand_taal)
+  [taal, deeds.has(:quick_taal), deeds.has(:grand_taal)].count(it => it)
+    + if deeds.has(:stromboli) { 3 } else { 0 }
+}
+
+test "whichever tab wins and whenever storage is full, every record is saved or held" {
+  set_time_limit(240s)
+  visits = draw_visits(each(1..=6))
+  tabs = [open_game(), open_game()]
+  var safe = List<Deed>(), done = [List<Deed>(), List<Deed>()]
+
+  // Each tab ends with a change that finds room.
+  for visit in visits + [0, 1].map(tab => Visit { tab, deed: :no_win, is_full: false }) {
+    tab = tabs[visit.tab]
+    tab.set_storage_full(visit.is_full)
+    choose(tab, visit.deed.volcano)
+    tab.press("r")
+    blow(tab, visit.deed.gusts, patience: 0s)
+    if visit.deed == :no_win { tab.press("z") }
+    done[visit.tab].push(visit.deed)
+    if not visit.is_full { safe.extend(done[visit.tab]) }
+
+    stored = read_progress(tab.stored(:local, "progress") else "") else Progress {}
+    expect stored.by_volcano == records_of(safe)
+    expect medals_listed(tab) == medals_of(safe + done[visit.tab])
+    for i, either in tabs {
+      expect says_unsaved(either) == (records_of(safe + done[i]) != records_of(safe))
+    }
+  }
 }
