@@ -237,3 +237,15 @@ test "whichever tab wins and whenever storage is full, every record is saved or 
     }
   }
 }
+
+test "a win sets aside a save that couldn't be read in full" {
+  (text, key) = each(
+    ("[oops", "progress.unread"),
+    (`{"by_volcano":{"Etna":{"fewest_gusts":"two"}}}`, "progress.replaced"),
+  )
+  tab = open_game()
+  tab.store(:local, "progress", text)
+  blow(tab, "1R", patience: 0s)
+  expect tab.stored_keys(:local).filter(it => it.starts_with("progress.")) == [key]
+  expect tab.stored(:local, key) == text and medals_listed(tab) == 3
+}

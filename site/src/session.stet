@@ -208,6 +208,7 @@ fn cut_game(gusts: Size) {
 
 fn keep_game() {
   kept.keep(@place, @game)
+  progress.save_held()
   @has_refused_link = false
 }
 
