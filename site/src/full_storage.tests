@@ -1,5 +1,7 @@
-import test_tabs { BrowserTab, css, role }
-import ./helpers { blow, choose, figures, medals_listed, open_game, says_unsaved }
+import test_tabs { BrowserTab, becomes_true, css, role }
+import ./helpers {
+  blow, choose, figures, medals_listed, open_game, saved_data, says_unsaved, title,
+}
 
 with test_tabs
 
@@ -76,4 +78,49 @@ test "a volcano keeps one tab's fewest gusts and the other's longest finale" {
   blow(first, "1L", patience: 0s)
   first.reload()
   expect medals_listed(first) == 3
+}
+
+// Uses up Chromium's quota, so that unlike with `set_storage_full`, removing a game makes room.
+fn fill_storage(tab: BrowserTab) {
+  used = saved_data(tab).sum(((key, text)) => key.size + (text?.size else 0))
+  tab.store(:local, "filler", "x".repeat(5 * 1024 * 1024 - "filler".size - used))
+}
+
+fn gusts_once_forged(tab: BrowserTab) -> Text {
+  expect becomes_true(60s, () => tab.count(css(".figures")) == 1)
+  figures(tab)[0].cut(' ').0
+}
+
+test "a wild game whose latest gusts are unsaved isn't dropped as the oldest" {
+  set_time_limit(240s)
+  tab = open_game("/?volcano=7")
+  blow(tab, "1L 4R", patience: 0s)
+  for number in 1..=10 {
+    tab.visit("/?wild={number}")
+    blow(tab, "1L", patience: 0s)
+  }
+
+  tab.visit("/?wild=1")
+  fill_storage(tab)
+  blow(tab, "1L 1L 1L 1L 1L", patience: 0s)
+  choose(tab, 7)
+  tab.click("Restart")
+  tab.click("Volcanoes")
+  tab.click("Wild plume")
+  expect gusts_once_forged(tab) == "0"
+  blow(tab, "1L", patience: 0s)
+  for _ in 0..2 { tab.back() }
+  expect title(tab) == "Wild plume 1" and gusts_once_forged(tab) == "6" and says_unsaved(tab)
+
+  tab.store(:local, "filler", none)
+  blow(tab, "1L", patience: 0s)
+  expect not says_unsaved(tab)
+  for number in 1..=10 {
+    tab.visit("/?wild={number}")
+    expect gusts_once_forged(tab) == match number {
+      1 => "7"
+      2 => "0"
+      else => "1"
+    }
+  }
 }
