@@ -1,75 +1,19 @@
-// The unfinished games, which are kept in the browser. Each has a key of its own, so neither damage
-// to one game nor another tab's save can cost a different one.
-import json
+// The unfinished games, which are kept in the browser.
 import ./place { Place }
-import ./rules/campaign { levels }
 import ./rules/game { Game }
 import ./rules/plume { Plume }
-import ./rules/recent { Recent }
 import ./rules/record { resume, write_down }
+import ./shelf { Shelf }
 
-const recent_key = "recent-wild"
-
-// A change that storage refused, with what storage held in its place.
-data Unsaved { place: Place, text: Text?, stale: Text? }
-
-var unsaved = List<Unsaved>()
-pub live has_unsaved = @unsaved.any(change => change.text != change.stale)
-
-fn key_of(place: Place) -> Text {
-  match place {
-    :volcano(index) => "game/{levels[index].name}"
-    :wild(number) => "game/wild/{number}"
-  }
-}
-
-fn stored_at(place: Place) -> Text? { Storage.get(:local, key_of(place)) }
-
-// Leaves out a place where another tab has since saved a later change.
-fn still_unsaved() -> List<Unsaved> {
-  @unsaved.filter(change => change.stale == stored_at(change.place))
-}
-
-fn latest_at(place: Place) -> Text? {
-  change = still_unsaved().first_where(it => it.place == place) else return stored_at(place)
-  change.text
-}
+var games = Shelf()
+pub live has_unsaved = @games.has_unsaved()
 
 // The game that was left at this place, or else a new one.
 pub fn open(place: Place, start: Plume) -> Game {
-  text = latest_at(place) else return Game(start)
+  text = @games.latest_at(place) else return Game(start)
   if resume(start, text) is some(game) { return game }
   keep(place, Game(start))
   Game(start)
 }
 
-pub fn keep(place: Place, game: Game) {
-  earlier = still_unsaved().filter(change => change.place != place)
-  @unsaved.clear()
-  for change in earlier { save(change.place, change.text) }
-  save(place, write_down(game))
-}
-
-fn save(place: Place, text: Text?) {
-  if not store(place, text) {
-    @unsaved.push(Unsaved { place, text, stale: stored_at(place) })
-  }
-}
-
-fn store(place: Place, text: Text?) -> Bool {
-  if not Storage.set(:local, key_of(place), text) { return false }
-  if place is :wild(number) { update_recent(number, has_game: text is not none) } else { true }
-}
-
-// If the list is damaged, a new one is begun. The games that it named stay, rather than risk
-// dropping the wrong one.
-fn update_recent(number: u32, has_game: Bool) -> Bool {
-  var recent = json.try_decode<Recent>(Storage.get(:local, recent_key) else "") else Recent()
-  if not has_game {
-    recent.forget(number)
-  } else if recent.put_first(number) is some(oldest) {
-    _ = Storage.set(:local, key_of(:wild(oldest)), none)
-  }
-
-  Storage.set(:local, recent_key, json.encode(recent))
-}
+pub fn keep(place: Place, game: Game) { @games.keep(place, write_down(game)) }

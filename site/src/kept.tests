@@ -1,7 +1,7 @@
 import test_tabs { BrowserTab, css, wait }
 import ./helpers {
-  SlowStopwatch, blow, caption, choose, description, drawn_heat, drawn_lightning, drawn_plume, figures,
-  medals_listed, open_game, says_unsaved, title,
+  SlowStopwatch, blow, caption, choose, description, drawn_heat, drawn_lightning, drawn_plume,
+  figures, medals_listed, open_game, says_unsaved, title,
 }
 import ./pacing { Stopwatch }
 
