@@ -1,0 +1,88 @@
+// Draws long runs of changes while room comes and goes, and checks every place after each.
+import page { StorageArea }
+import random
+
+// Like a browser's, this refuses a write that would grow it past its quota.
+type TightStorage { texts: Map<Text, Text> = Map(), room: Int? = none }
+
+TightStorage is Storage {
+  forward set_if_unchanged, keys, get_file, set_file, files
+
+  fn get(self, _area: StorageArea, key: Str) -> Text? { @texts.get(key) }
+
+  fn set(edit self, _area: StorageArea, key: Str, value: Str?) -> Bool {
+    growth = (value.map(text => key.size + text.size) else 0)
+      - (@texts.get(key).map(text => key.size + text.size) else 0)
+    if @room is some(room) {
+      if growth > room { return false }
+      @room = room - growth
+    }
+
+    if value is some(text) { @texts[key] = text } else { _ = @texts.swap_remove(key) }
+    true
+  }
+}
+
+with Storage = TightStorage {}
+
+const places: List<Place> =
+  [Place.volcano(0), :volcano(1)] + List.filled_by(13, i => Place.wild(u32(8 * i + 1)))
+
+// The last change at a place. `may_be_dropped` says that it has had ten newer wild games.
+data Change { place: Place, text: Text?, has_found_room: Bool, may_be_dropped: Bool = false }
+
+fn Change.is_wild_game(self) -> Bool { @place is :wild(_) and @text is not none }
+
+fn Change.allows(self, found: Text?) -> Bool {
+  found == @text or (@may_be_dropped and found is none)
+}
+
+// `changes` has the oldest first.
+fn note(edit changes: List<Change>, change: Change) {
+  changes.retain(earlier => earlier.place != change.place)
+  changes.push(change)
+  for i in 0..changes.size {
+    newer = changes[i + 1..].count(it => it.is_wild_game())
+    if changes[i].is_wild_game() and newer >= 10 { changes[i].may_be_dropped = true }
+    if change.has_found_room { changes[i].has_found_room = true }
+  }
+}
+
+// Ten wild games in the form that players' browsers already hold.
+fn store_old_games() -> List<Change> {
+  var changes = List<Change>()
+  for number in [1, 9, 17, 25, 33, 41, 49, 57, 65, 73] {
+    expect Storage.set(:local, "game/wild/{number}", "old")
+    changes.push(Change { place: :wild(u32(number)), text: "old", has_found_room: true })
+  }
+
+  expect Storage.set(:local, "recent-wild", `{"numbers":[73,65,57,49,41,33,25,17,9,1]}`)
+  changes
+}
+
+test "only a later change there, or ten newer wild games, can cost a game" (seed: u32) {
+  var rng = random.new(seed), tab = Shelf()
+  var changes = if rng.below(2) == 0 { store_old_games() } else { List<Change>() }
+  reloaded = Shelf()
+  for _ in 0..120 {
+    if rng.below(8) == 0 {
+      Storage.room = [none, some(0), some(rng.below(150))][rng.below(3)]
+    }
+
+    place = places[rng.below(places.size)]
+    text: Text? = if rng.below(6) == 0 { none } else { "gust ".repeat(5 + 10 * rng.below(4)) }
+    tab.keep(place, text)
+    note(edit changes, Change { place, text, has_found_room: Storage.room is none })
+
+    for change in changes {
+      expect change.allows(tab.latest_at(change.place))
+      if change.has_found_room { expect change.allows(reloaded.latest_at(change.place)) }
+    }
+
+    expect tab.has_unsaved() == places.any(it => tab.latest_at(it) != reloaded.latest_at(it))
+    if Storage.room is none {
+      expect not tab.has_unsaved()
+      expect places.count(it => it is :wild(_) and reloaded.latest_at(it) is not none) <= 10
+    }
+  }
+}
