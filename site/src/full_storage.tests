@@ -124,3 +124,18 @@ test "a wild game whose latest gusts are unsaved isn't dropped as the oldest" {
     }
   }
 }
+
+test "an unsaved game gives way to another tab's later win or Restart" {
+  set_time_limit(120s)
+  first = play_unsaved("/?volcano=7", "1L 4R")
+  second = open_game("/?volcano=7")
+  is_won = each(true, false)
+  blow(second, if is_won { "3R 2R" } else { "5L" }, patience: 0s)
+  if not is_won { second.click("Restart") }
+  choose(first, 8)
+  was_warned = says_unsaved(first)
+  blow(first, "1L", patience: 0s)
+  second.reload()
+  expect figures(second)[0] == "0 par 2" and medals_listed(second) == if is_won { 3 } else { 0 }
+  expect not was_warned and not says_unsaved(first)
+}
