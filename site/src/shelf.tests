@@ -1,4 +1,5 @@
 // Draws long runs of changes while room comes and goes, and checks every place after each.
+import clock { FakeClock }
 import page { StorageArea }
 import random
 
@@ -23,13 +24,19 @@ TightStorage is Storage {
   }
 }
 
-with Storage = TightStorage {}
+with Storage = TightStorage {}, Clock = FakeClock()
 
 const places: List<Place> =
   [Place.volcano(0), :volcano(1)] + List.filled_by(13, i => Place.wild(u32(8 * i + 1)))
 
 // The last change at a place. `may_be_dropped` says that it has had ten newer wild games.
-data Change { place: Place, text: Text?, has_found_room: Bool, may_be_dropped: Bool = false }
+data Change {
+  tab: Int,
+  place: Place,
+  text: Text?,
+  has_found_room: Bool,
+  may_be_dropped: Bool = false,
+}
 
 fn Change.is_wild_game(self) -> Bool { @place is :wild(_) and @text is not none }
 
@@ -44,7 +51,7 @@ fn note(edit changes: List<Change>, change: Change) {
   for i in 0..changes.size {
     newer = changes[i + 1..].count(it => it.is_wild_game())
     if changes[i].is_wild_game() and newer >= 10 { changes[i].may_be_dropped = true }
-    if change.has_found_room { changes[i].has_found_room = true }
+    if change.has_found_room and changes[i].tab == change.tab { changes[i].has_found_room = true }
   }
 }
 
@@ -53,35 +60,50 @@ fn store_old_games() -> List<Change> {
   var changes = List<Change>()
   for number in [1, 9, 17, 25, 33, 41, 49, 57, 65, 73] {
     expect Storage.set(:local, "game/wild/{number}", "old")
-    changes.push(Change { place: :wild(u32(number)), text: "old", has_found_room: true })
+    changes.push(Change { tab: 0, place: :wild(u32(number)), text: "old", has_found_room: true })
   }
 
   expect Storage.set(:local, "recent-wild", `{"numbers":[73,65,57,49,41,33,25,17,9,1]}`)
   changes
 }
 
-test "only a later change there, or ten newer wild games, can cost a game" (seed: u32) {
-  var rng = random.new(seed), tab = Shelf()
+test "only a later change there, or ten newer wild games, can cost a game" (
+  seed: u32,
+  has_two_tabs: Bool,
+) {
+  var rng = random.new(seed), tabs = [Shelf(), Shelf()]
   var changes = if rng.below(2) == 0 { store_old_games() } else { List<Change>() }
   reloaded = Shelf()
   for _ in 0..120 {
+    // Only the order of two tabs' wild games may depend on the clock's going forward.
+    Clock.ms += if has_two_tabs { 1000 } else { 1000 * (rng.below(5) - 2) }
     if rng.below(8) == 0 {
       Storage.room = [none, some(0), some(rng.below(150))][rng.below(3)]
     }
 
+    has_found_room = Storage.room is none
+    tab = if has_two_tabs { rng.below(2) } else { 0 }
     place = places[rng.below(places.size)]
+
+    // If both tabs change one place while storage is full, either change may be kept.
+    is_contested = changes.any(it => it.place == place and it.tab != tab and not it.has_found_room)
+    if is_contested and not has_found_room { continue }
+
     text: Text? = if rng.below(6) == 0 { none } else { "gust ".repeat(5 + 10 * rng.below(4)) }
-    tab.keep(place, text)
-    note(edit changes, Change { place, text, has_found_room: Storage.room is none })
+    tabs[tab].keep(place, text)
+    note(edit changes, Change { tab, place, text, has_found_room })
 
     for change in changes {
-      expect change.allows(tab.latest_at(change.place))
-      if change.has_found_room { expect change.allows(reloaded.latest_at(change.place)) }
+      expect change.allows(tabs[change.tab].latest_at(change.place))
+      if change.has_found_room {
+        expect [tabs[0], tabs[1], reloaded].all(it => change.allows(it.latest_at(change.place)))
+      }
     }
 
-    expect tab.has_unsaved() == places.any(it => tab.latest_at(it) != reloaded.latest_at(it))
-    if Storage.room is none {
-      expect not tab.has_unsaved()
+    expect tabs[tab].has_unsaved()
+      == places.any(it => tabs[tab].latest_at(it) != reloaded.latest_at(it))
+    if has_found_room { expect not tabs[tab].has_unsaved() }
+    if changes.all(it => it.has_found_room) {
       expect places.count(it => it is :wild(_) and reloaded.latest_at(it) is not none) <= 10
     }
   }
