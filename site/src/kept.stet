@@ -1,4 +1,5 @@
 // The unfinished games, which are kept in the browser.
+import storage
 import ./place { Place }
 import ./rules/game { Game }
 import ./rules/plume { Plume }
@@ -7,6 +8,7 @@ import ./shelf { Shelf }
 
 var games = Shelf()
 pub live has_unsaved = @games.has_unsaved()
+live other_tabs = storage.watch("", on.outside_change: @games.catch_up())
 
 // The game that was left at this place, or else a new one.
 pub fn open(place: Place, start: Plume) -> Game {

@@ -7,16 +7,22 @@ import ./rules/recent { Recent }
 
 const recent_key = "recent-wild"
 
-// The text is none if the change left no game. The date is in milliseconds, and `stale` is what
-// storage has in the change's place.
-data Held { place: Place, text: Text?, date: Int, stale: Text? }
+// What a change left at a place. The text is none if that's no game. The date is in milliseconds,
+// and is stored even then, so that a tab which holds an older change can tell.
+data Entry { text: Text?, date: Int }
 
-// The changes that aren't wholly in storage yet, beginning with the latest.
+// A change that isn't wholly in storage yet, with what storage was last seen to have in its place.
+data Held { place: Place, entry: Entry, stale: Entry }
+
+// The latest change comes first.
 pub type Shelf { held: List<Held> = [] }
 
 pub fn Shelf.new() -> Shelf { Shelf {} }
 
-pub fn Shelf.has_unsaved(self) -> Bool { @held.any(change => change.text != change.stale) }
+// A change that's held only for its date, or for the list of wild plumes, has nothing to lose.
+pub fn Shelf.has_unsaved(self) -> Bool {
+  @held.any(change => change.entry.text != change.stale.text)
+}
 
 fn name_of(place: Place) -> Text {
   match place {
@@ -28,32 +34,51 @@ fn name_of(place: Place) -> Text {
 fn game_key(place: Place) -> Text { "game/{name_of(place)}" }
 fn date_key(place: Place) -> Text { "changed/{name_of(place)}" }
 
-fn stored_at(place: Place) -> Text? { Storage.get(:local, game_key(place)) }
-
-fn stored_date(place: Place) -> Size? {
-  Size.of(try Storage.get(:local, date_key(place))?.to_int())
+// A date that's missing or damaged counts as 0.
+fn stored_at(place: Place) -> Entry {
+  date = Storage.get(:local, date_key(place))?.to_int() else 0
+  Entry { text: Storage.get(:local, game_key(place)), date: Size.of(date) else 0 }
 }
 
-// Whether another tab has since saved a later change there.
-fn Held.is_overtaken(self) -> Bool { @stale != stored_at(@place) }
+// Whether another tab has since saved a change there. A new text shows that even if its date didn't
+// fit. A text that's gone doesn't, since a tab that drops a wild game can't see this one's changes.
+fn Held.is_overtaken(self) -> Bool {
+  now = stored_at(@place)
+  now.date > @stale.date or (now.text is not none and now.text != @stale.text)
+}
+
+// Lets go of the changes that other tabs have overtaken.
+pub fn Shelf.catch_up(edit self) {
+  @held.retain(change => not change.is_overtaken())
+  @reread()
+}
+
+fn Shelf.reread(edit self) {
+  for edit change in @held { change.stale = stored_at(change.place) }
+}
 
 pub fn Shelf.latest_at(self, place: Place) -> Text? {
-  change = @held.first_where(it => it.place == place) else return stored_at(place)
-  if change.is_overtaken() { stored_at(place) } else { change.text }
+  change = @held.first_where(it => it.place == place and not it.is_overtaken())
+  (change?.entry else stored_at(place)).text
 }
 
 pub fn Shelf.keep(edit self, place: Place, text: Text?) {
-  @held.retain(change => not change.is_overtaken())
-
-  // A clock can be set back, and this still has to come after the changes that are known.
-  newest = (@dates_of(stored_recent()).values() + @held.map(change => change.date)).max() else 0
-  date = max(Clock.now().ms(), newest + 1)
-  @held.retain(change => change.place != place)
-  @held.insert(0, Held { place, text, date, stale: stored_at(place) })
+  @catch_up()
+  change = Held { place, entry: Entry { text, date: @next_date(place) }, stale: stored_at(place) }
+  @held.retain(other => other.place != place)
+  @held.insert(0, change)
 
   // One save can make room for another that has just been refused.
   while @save_one() {}
-  for edit change in @held { change.stale = stored_at(change.place) }
+  @reread()
+}
+
+// A clock can be set back, and a change still has to come after those that are known.
+fn Shelf.next_date(self, place: Place) -> Int {
+  var date = max(Clock.now().ms(), stored_at(place).date + 1)
+  for change in @held { date = max(date, change.entry.date + 1) }
+  for _, listed in @dates_of(stored_recent()) { date = max(date, listed + 1) }
+  date
 }
 
 // Returns false if there's no room for any.
@@ -69,18 +94,21 @@ fn Shelf.save_one(edit self) -> Bool {
 }
 
 fn Shelf.store(edit self, change: Held) -> Bool {
-  if not Storage.set(:local, game_key(change.place), change.text) { return false }
-  :wild(number) = change.place else return true
+  if not Storage.set(:local, game_key(change.place), change.entry.text) { return false }
+  if change.place is :wild(number) and not @update_recent(number, change.entry) { return false }
+  Storage.set(:local, date_key(change.place), "{change.entry.date}")
+}
+
+fn Shelf.update_recent(edit self, number: u32, entry: Entry) -> Bool {
   var recent = stored_recent()
   var dates = @dates_of(recent)
-  dates[number] = change.date
-  if change.text is not none and recent.put(number, dates) is some(oldest) {
+  dates[number] = entry.date
+  if entry.text is not none and recent.put(number, dates) is some(oldest) {
     _ = Storage.set(:local, game_key(:wild(oldest)), none)
-    @held.retain(other => other.place != :wild(oldest))
+    @held.retain(change => change.place != :wild(oldest))
   }
 
   Storage.set(:local, recent_key, json.encode(recent))
-    and Storage.set(:local, date_key(change.place), "{change.date}")
 }
 
 // The listed plumes that still have games. If the list is damaged, a new one is begun. The games
@@ -88,7 +116,7 @@ fn Shelf.store(edit self, change: Held) -> Bool {
 fn stored_recent() -> Recent {
   var recent = json.try_decode<Recent>(Storage.get(:local, recent_key) else "") else Recent()
   for number in copy recent.numbers {
-    if stored_at(:wild(number)) is none { recent.forget(number) }
+    if stored_at(:wild(number)).text is none { recent.forget(number) }
   }
 
   recent
@@ -99,8 +127,8 @@ fn stored_recent() -> Recent {
 fn Shelf.dates_of(self, recent: Recent) -> Map<u32, Int> {
   var dates = Map<u32, Int>(), date = 0
   for number in reverse recent.numbers {
-    date = max(date, stored_date(:wild(number)) else 0)
-    dates[number] = @held.first_where(it => it.place == :wild(number))?.date else date
+    date = max(date, stored_at(:wild(number)).date)
+    dates[number] = @held.first_where(it => it.place == :wild(number))?.entry.date else date
   }
 
   dates

@@ -217,12 +217,17 @@ test "Play from here is only for a rest before the last, and Undo brings back ev
   expect tab.texts(css(".result h2")) == ["Cleared in 2 gusts, ending with 1 bolt"]
 }
 
+// An Undo is a change like any other, so it has a later date.
+fn saved_but_for_dates(tab: BrowserTab) -> List<(Text, Text?)> {
+  saved_data(tab).filter(((key, _)) => not key.starts_with("changed/"))
+}
+
 test "Undo goes back through gusts, restarts and cuts, in the order that they came" {
   set_time_limit(120s)
   tab = open_game("/?volcano=2")
   var earlier = List<(Text, List<(Text, Text?)>)>()
   for change in "1R 3L 1R cut 3L cut cut 2R restart 1L 1L cut".words() {
-    earlier.push((description(tab), saved_data(tab)))
+    earlier.push((description(tab), saved_but_for_dates(tab)))
     match change {
       "restart" => tab.press("r")
       "cut" => {
@@ -235,7 +240,7 @@ test "Undo goes back through gusts, restarts and cuts, in the order that they ca
 
   for look in earlier.reversed() {
     tab.press("z")
-    expect (description(tab), saved_data(tab)) == look
+    expect (description(tab), saved_but_for_dates(tab)) == look
   }
 
   expect tab.is_disabled("Undo")
