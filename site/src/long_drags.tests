@@ -1,8 +1,9 @@
 import test_tabs { BrowserTab, css, wait }
 import ./helpers {
-  blow, caption, description, drawn_heat, drawn_lightning, drawn_plume, figures, layout_of,
-  open_game, press_keys, saved_data,
+  blow, caption, color_in, description, drawn_heat, drawn_lightning, drawn_plume, figures,
+  layout_of, open_game, press_keys, saved_data,
 }
+import ./picture/geometry { Point }
 
 with test_tabs
 
@@ -203,4 +204,59 @@ test "a gust, Undo or Restart cuts short all of a long drag's lightning" {
   tab.press("r")
   blow(tab, gusts, patience: 1s)
   expect left == (figures(tab), drawn_plume(tab))
+}
+
+test "a held layer is drawn no farther than the gust that clears the plume, and follows again" {
+  set_time_limit(120s)
+  tab = open_game(etna)
+  hold(tab, 2, -4.0)
+  expect caption(tab) == "2 gusts. Let go to set off 1 bolt, and clear the plume!"
+  expect drawn_plume(tab)[1] == "####.####" and drawn_lightning(tab).has(9 + 4)
+  move_to(tab, 2, 4.0)
+  expect drawn_plume(tab)[1] == "#####.###"
+}
+
+test "a layer that was held past the clearing gust stays where it was drawn as it's let go" {
+  set_time_limit(120s)
+  tab = open_game()
+  hold(tab, 1, 3.0)
+  expect caption(tab).starts_with("1 gust.") and drawn_plume(tab)[0] == "##.+.##.."
+  tab.set_frame_rate(60)
+  tab.pointer_up()
+  for _ in 0..4 {
+    wait(20ms)
+    expect color_in(tab, layout_of(tab), 3, Point { y: -0.2 }).r > 240
+  }
+}
+
+type Strength = absent | faint | full
+
+// How strongly a forecast's line is drawn between two neighbors, judged against the ash beside it.
+fn strength_between(tab: BrowserTab, from: Int, to: Int) -> Strength {
+  layout = layout_of(tab)
+  along = (layout.center_of(to) - layout.center_of(from)) * (1.0 / layout.pitch)
+  aside = Point { x: along.y, y: -along.x } * 0.08
+  on_line = color_in(tab, layout, from, along * 0.5)
+  if on_line.r > 215 and on_line.g > 215 and on_line.b > 230 { return :full }
+  beside = [1.0, -1.0].sum(side => color_in(tab, layout, from, along * 0.5 + aside * side).b) / 2
+  if on_line.b > beside + 25 { :faint } else { :absent }
+}
+
+test "only the last gust's lines are at full strength, even if it has none" {
+  set_time_limit(120s)
+  tab = open_game("/?volcano=7")
+  hold(tab, 1, -1.0)
+
+  // The second gust's one bolt takes the same path as the second of the first gust's three.
+  steps = [(7, 8), (16, 8), (2, 10)]
+  for (place, words, expected) in [
+    (4.0, "Let go to set off 3 bolts.", [Strength.full, :full, :full]),
+    (3.0, "2 gusts. Let go to set off 4 bolts.", [Strength.faint, :full, :faint]),
+    (1.0, "4 gusts. Let go to set off 4 bolts.", [Strength.faint, :faint, :faint]),
+  ] {
+    move_to(tab, 1, place)
+    wait(200ms)
+    expect caption(tab) == words
+    expect steps.map(((from, to)) => strength_between(tab, from, to)) == expected
+  }
 }
