@@ -4,6 +4,9 @@ import ./helpers {
   layout_of, open_game, press_keys, saved_data,
 }
 import ./picture/geometry { Point }
+import ./rules/campaign { levels }
+import ./rules/game { Game, play }
+import ./rules/plume { Gust, Plume, Wind }
 
 with test_tabs
 
@@ -258,5 +261,47 @@ test "only the last gust's lines are at full strength, even if it has none" {
     wait(200ms)
     expect caption(tab) == words
     expect steps.map(((from, to)) => strength_between(tab, from, to)) == expected
+  }
+}
+
+// A drag that goes past the clearing gust if any does, and otherwise has bolts in the most gusts.
+fn telling_drag(start: Plume) -> (Gust, Size, Game) {
+  var drags = List<(Gust, Size, Game)>()
+  for layer in 0..start.layer_count() {
+    for wind in Wind.all {
+      gust = Gust { layer, wind }
+      for cells in 2..=4 {
+        drags.push((gust, cells, play(start, List.filled(cells, gust))))
+      }
+    }
+  }
+
+  drags.max_by(((_, cells, game)) => {
+    (cells - game.turns.size, game.turns.count(turn => not turn.chain.is_empty()), -cells)
+  }) else panic("a plume has layers")
+}
+
+fn steps_of(path: [Size]) -> List<(Size, Size)> {
+  List.filled_by(path.size - 1, i => (min(path[i], path[i + 1]), max(path[i], path[i + 1])))
+}
+
+test "on any volcano, a full-strength line joins drawn pockets through the ash that it would cross" {
+  set_time_limit(120s)
+  index = each(0..levels.size)
+  (gust, cells, ahead) = telling_drag(levels[index].puzzle().plume)
+  tab = open_game("/?volcano={index + 1}")
+  hold(tab, gust.layer + 1, F64(cells * gust.wind.step))
+  symbols = drawn_plume(tab).join("")
+  last = ahead.turns[ahead.turns.size - 1]
+  for flash in last.chain {
+    expect symbols[flash.bolt.from] == '+' and symbols[flash.bolt.to] == '-'
+    for cell in flash.bolt.path {
+      expect (symbols[cell] == '#') == (last.blown.ash[cell] == :thick)
+    }
+  }
+
+  strong = last.chain.flat_map(flash => steps_of(flash.bolt.path))
+  for step in ahead.turns.flat_map(turn => turn.chain.flat_map(it => steps_of(it.bolt.path))) {
+    expect strength_between(tab, step.0, step.1) == if strong.has(step) { :full } else { :faint }
   }
 }
