@@ -4,23 +4,31 @@ import ../rules/lightning { Bolt, Flash, Turn, supply }
 import ../rules/plume { Plume }
 import ./geometry { Point }
 import ./layout { Layout }
-import ./paint { Pen, disc, outline, outline_hexagon, stroke, write }
+import ./paint { Pen, add_line, disc, outline_hexagon, stroke, write }
 
 const affordable = "#f3efff"
 const too_costly = "#ff7a70"
 
-// Draws a plain line where each bolt of these turns would go.
+// Draws a plain line where each bolt of these turns would go. The layer is drawn where the last gust
+// leaves it, so the lines of earlier ones may not fit its ash and pockets, and are faint.
 pub fn draw_forecast(pen: Pen, layout: Layout, turns: [Turn]) {
-  paths = turns.flat_map(turn => turn.chain.map(flash => flash.bolt.path))
-  for path in paths {
-    outline(pen, path.map(cell => layout.center_of(cell)))
-    stroke(pen, 0.12 * layout.pitch, "#4d4590")
+  if turns.is_empty() { return }
+  pen.save()
+  pen.global_alpha *= 0.3
+  draw_lines(pen, layout, turns[..turns.size - 1])
+  pen.restore()
+  draw_lines(pen, layout, turns[turns.size - 1..])
+}
+
+// They're stroked together, so that faint lines are no stronger where they overlap.
+fn draw_lines(pen: Pen, layout: Layout, turns: [Turn]) {
+  pen.begin_path()
+  for turn in turns {
+    for flash in turn.chain { add_line(pen, flash.bolt.path.map(cell => layout.center_of(cell))) }
   }
 
-  for path in paths {
-    outline(pen, path.map(cell => layout.center_of(cell)))
-    stroke(pen, 0.035 * layout.pitch, affordable)
-  }
+  stroke(pen, 0.12 * layout.pitch, "#4d4590")
+  stroke(pen, 0.035 * layout.pitch, affordable)
 }
 
 // Counts up the cost along a bolt that can't fire. It turns red where the supply has run out.

@@ -199,7 +199,7 @@ fn Scene.first_cell_of(self, cell: Int) -> Int {
 
 // How many cells to the right of its place a layer is drawn.
 fn Scene.slide_of(self, layer: Int) -> F64 {
-  if @drag is some(held) and held.layer == layer { return held.slide() }
+  if @drag is some(held) and held.layer == layer { return held.slide_within(@forecast) }
   turn = @played.last() else return 0.0
   if turn.gust.layer != layer { return 0.0 }
   -F64(turn.gust.wind.step) * (1.0 - @head_start)

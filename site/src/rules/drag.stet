@@ -18,13 +18,29 @@ const least_gust = 0.7
 // is a swipe at first, and is then held.
 pub data Drag { layer: Size, offset: F64 = 0.0, is_swipe: Bool = true }
 
-// How many cells to the right the layer has gone.
+// How many cells to the right the pointer has taken the layer.
 pub fn Drag.slide(self) -> F64 {
   if not @is_swipe and @offset.abs() > 1.0 {
     @offset.clamp(-F64(longest_drag), F64(longest_drag))
   } else {
     (flick_gain * @offset).clamp(-1.0, 1.0)
   }
+}
+
+// Where the layer is drawn, which is no farther than a gust of its forecast that clears the plume.
+pub fn Drag.slide_within(self, forecast: read Game?) -> F64 {
+  ahead = forecast else return @slide()
+  if not ahead.plume.is_clear() { return @slide() }
+  @slide().clamp(-F64(ahead.turns.size), F64(ahead.turns.size))
+}
+
+// A layer that's held a whole number of cells away is drawn just where its last gust would leave it.
+pub proof fn held_layer_fits_its_forecast(game: Game, gust: Gust, cells: Size) {
+  require gust.layer < game.plume.layer_count() and 1 <= cells <= 4
+  spec drag = Drag { layer: gust.layer, offset: F64(cells * gust.wind.step), is_swipe: false }
+  spec ahead = Haul { gust, cells }.forecast(game)
+  claim drag.haul() == Haul { gust, cells }
+  claim drag.slide_within(ahead) == F64(ahead.turns.size * gust.wind.step)
 }
 
 // One gust, blown once for each of these cells.
