@@ -72,7 +72,10 @@ pub fn release(event: PointerEvent) {
   // A busy page can hear that a swipe has ended only after the timer has gone off.
   was_quick = event.time_stamp - held.pressed_at < F64(swipe_time.ms())
   last = Drag { ..held.drag, is_swipe: held.drag.is_swipe or was_quick }
-  if last.haul() is some(haul) { session.blow(haul, already_moved: last.slide_within(@forecast).abs()) }
+  if last.haul() is some(haul) {
+    session.blow(haul, already_moved: last.slide_within(@forecast).abs())
+  }
+
   @grip = none
 }
 

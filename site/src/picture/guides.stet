@@ -9,8 +9,8 @@ import ./paint { Pen, add_line, disc, outline_hexagon, stroke, write }
 const affordable = "#f3efff"
 const too_costly = "#ff7a70"
 
-// Draws a plain line where each bolt of these turns would go. The layer is drawn where the last gust
-// leaves it, so the lines of earlier ones may not fit its ash and pockets, and are faint.
+// Draws a plain line where each bolt of these turns would go. The layer is drawn where the last
+// gust leaves it, so the lines of earlier ones may not fit its ash and pockets, and are faint.
 pub fn draw_forecast(pen: Pen, layout: Layout, turns: [Turn]) {
   if turns.is_empty() { return }
   pen.save()
@@ -24,7 +24,9 @@ pub fn draw_forecast(pen: Pen, layout: Layout, turns: [Turn]) {
 fn draw_lines(pen: Pen, layout: Layout, turns: [Turn]) {
   pen.begin_path()
   for turn in turns {
-    for flash in turn.chain { add_line(pen, flash.bolt.path.map(cell => layout.center_of(cell))) }
+    for flash in turn.chain {
+      add_line(pen, flash.bolt.path.map(cell => layout.center_of(cell)))
+    }
   }
 
   stroke(pen, 0.12 * layout.pitch, "#4d4590")

@@ -34,9 +34,11 @@ pub fn Drag.slide_within(self, forecast: read Game?) -> F64 {
   @slide().clamp(-F64(ahead.turns.size), F64(ahead.turns.size))
 }
 
-// A layer that's held a whole number of cells away is drawn just where its last gust would leave it.
+// A layer that's held a whole number of cells away is drawn just where its last gust would leave
+// it.
 pub proof fn held_layer_fits_its_forecast(game: Game, gust: Gust, cells: Size) {
   require gust.layer < game.plume.layer_count() and 1 <= cells <= 4
+
   spec drag = Drag { layer: gust.layer, offset: F64(cells * gust.wind.step), is_swipe: false }
   spec ahead = Haul { gust, cells }.forecast(game)
   claim drag.haul() == Haul { gust, cells }
