@@ -1,5 +1,5 @@
 import test_tabs { wait }
-import ./helpers { drawn_plume, figures, open_game }
+import ./helpers { blow, choose, drawn_plume, figures, open_game }
 
 with test_tabs
 
@@ -62,4 +62,19 @@ test "muting is remembered" {
 test "the page survives being clicked at random" {
   set_time_limit(120s)
   open_game("/?volcano=3").run_random_steps(40)
+}
+
+test "a Restart can be undone after choosing the same volcano, but not after leaving it" {
+  set_time_limit(120s)
+  tab = open_game("/?volcano=7")
+  blow(tab, "1L 4R", patience: 0s)
+  tab.click("Restart")
+  choose(tab, 7)
+  tab.click("Undo")
+  expect figures(tab)[..2] == ["2 par 2", "±7"]
+  tab.click("Restart")
+  choose(tab, 8)
+  expect tab.is_disabled("Undo")
+  tab.back()
+  expect figures(tab)[..2] == ["0 par 2", "±11"] and tab.is_disabled("Undo")
 }

@@ -139,3 +139,20 @@ test "an unsaved game gives way to another tab's later win or Restart" {
   expect figures(second)[0] == "0 par 2" and medals_listed(second) == if is_won { 3 } else { 0 }
   expect not was_warned and not says_unsaved(first)
 }
+
+test "the warning lasts through a replay, and goes while the game is the one that's saved" {
+  set_time_limit(120s)
+  tab = open_game("/?volcano=13")
+  blow(tab, "2R 3L", patience: 0s)
+  fill_storage(tab)
+  blow(tab, "1L 1L", patience: 0s)
+  expect says_unsaved(tab)
+  for label in ["Replay", "Previous rest", "Previous rest"] { tab.click(label) }
+  expect says_unsaved(tab)
+  tab.click("Play from here")
+  expect figures(tab)[0] == "2 par 4" and not says_unsaved(tab)
+  tab.click("Undo")
+  expect figures(tab)[0] == "4 par 4" and says_unsaved(tab)
+  tab.reload()
+  expect figures(tab)[0] == "2 par 4" and not says_unsaved(tab)
+}

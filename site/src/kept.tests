@@ -1,7 +1,7 @@
 import test_tabs { BrowserTab, css, wait }
 import ./helpers {
   SlowStopwatch, blow, caption, choose, description, drawn_heat, drawn_lightning, drawn_plume,
-  figures, medals_listed, open_game, says_unsaved, title,
+  figures, medals_listed, open_game, saved_data, says_unsaved, title,
 }
 import ./pacing { Stopwatch }
 
@@ -225,4 +225,32 @@ test "a game that storage was too full for never replaces another tab's later on
   blow(first, "2L", patience: 0s)
   first.back()
   expect figures(first)[..2] == ["1 par 2", "±7"]
+}
+
+// Players' browsers hold their games and medals in this form.
+test "storage has just these keys and texts, and a save without dates still opens" {
+  set_time_limit(120s)
+  tab = open_game()
+  blow(tab, "1R", patience: 200ms)
+  choose(tab, 7)
+  blow(tab, "1L", patience: 200ms)
+  tab.visit("/?wild=2")
+  blow(tab, "1R", patience: 200ms)
+  tab.click("Mute")
+  date_keys = ["changed/Stromboli", "changed/Redoubt", "changed/wild/2"]
+  dates = date_keys.filter_map(key => tab.stored(:local, key)?.to_int())
+  expect dates.size == 3 and dates[0] < dates[1] < dates[2]
+  for key in date_keys { tab.store(:local, key, none) }
+  expect saved_data(tab).map(((key, text)) => "{key} {text else ""}") == [
+    `game/Redoubt {"gusts":[{"layer":0,"wind":"left"}]}`,
+    `game/wild/2 {"gusts":[{"layer":0,"wind":"right"}]}`,
+    `muted true`,
+    `progress {"by_volcano":{"Stromboli":{"fewest_gusts":1,"longest_finale":1}}}`,
+    `recent-wild {"numbers":[2]}`,
+  ]
+
+  tab.reload()
+  expect figures(tab)[0] == "1 par 3"
+  tab.visit(redoubt)
+  expect figures(tab)[0] == "1 par 2" and medals_listed(tab) == 3
 }

@@ -1,5 +1,5 @@
 import test_tabs { css, wait }
-import ./helpers { blow, caption, figures, layout_of, open_game, title }
+import ./helpers { blow, caption, choose, figures, layout_of, open_game, press_keys, title }
 import ./rules/campaign { levels }
 import ./rules/chart { read_gusts }
 import ./rules/game { play }
@@ -90,4 +90,15 @@ test "the keys measure just what the pointer does, pocket by pocket, and then go
     tab.press("m")
     expect caption(tab) == words
   }
+}
+
+test "the chosen layer stops at the lowest, and moves up to fit a lower plume" {
+  set_time_limit(120s)
+  tab = open_game("/?volcano=16")
+  press_keys(tab, "down ".repeat(9))
+  expect tab.count(css(`.chosen[aria-label^="Blow layer 6"]`)) == 2
+  choose(tab, 2)
+  press_keys(tab, "left up left")
+  expect tab.stored(:local, "game/Etna")
+    == `{"gusts":[{"layer":2,"wind":"left"},{"layer":1,"wind":"left"}]}`
 }

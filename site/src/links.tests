@@ -1,6 +1,7 @@
 import test_tabs { BrowserTab, css, wait }
 import ./helpers {
-  SlowStopwatch, blow, caption, figures, medals_listed, open_game, press_keys, saved_data, title,
+  SlowStopwatch, blow, caption, choose, figures, medals_listed, open_game, press_keys, saved_data,
+  title,
 }
 import ./pacing { Stopwatch }
 
@@ -122,4 +123,38 @@ test "no keys in a friend's replay save anything, short of Done" {
   tab.visit("/?volcano=2&replay=2L2L")
   for move in ["right", "right", "right", "up", "left"] { press_keys(tab, "{move} z r h m v") }
   expect caption(tab) == opening and saved_data(tab) == saved
+}
+
+test "a refusal is told through Hint, Mute and choosing the same volcano, and goes at Replay" {
+  set_time_limit(120s)
+  tab = open_game("/?volcano=2")
+  blow(tab, "1R", patience: 0s)
+  tab.visit("/?volcano=2&replay=9L")
+  for label in ["Hint", "Mute"] {
+    tab.click(label)
+    expect says_refused(tab)
+  }
+
+  choose(tab, 2)
+  expect says_refused(tab)
+  tab.click("Replay")
+  expect not says_refused(tab)
+  tab.click("Done")
+  expect not says_refused(tab) and figures(tab)[0] == "1 par 2"
+}
+
+test "a refusal doesn't come back with the game or the volcano that it was told at" {
+  set_time_limit(120s)
+  tab = open_game("/?volcano=2&replay=9L")
+  press_keys(tab, "z r")
+  expect says_refused(tab)
+  if each(true, false) {
+    blow(tab, "1R", patience: 0s)
+    tab.click("Undo")
+  } else {
+    choose(tab, 3)
+    tab.back()
+  }
+
+  expect title(tab) == "2. Etna" and figures(tab)[0] == "0 par 2" and not says_refused(tab)
 }

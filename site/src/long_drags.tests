@@ -306,3 +306,17 @@ test "on any volcano, a full-strength line joins drawn pockets through the ash t
     expect strength_between(tab, step.0, step.1) == if strong.has(step) { :full } else { :faint }
   }
 }
+
+test "a replay that cuts a long drag's lightning short has all its gusts, and so does Undo" {
+  set_time_limit(120s)
+  tab = open_game("/?volcano=7")
+  hold(tab, 1, -4.0)
+  tab.pointer_up()
+  tab.click("Replay")
+  expect caption(tab).starts_with("Gust 4 blew layer 1 left.")
+  for _ in 0..3 { tab.click("Previous rest") }
+  tab.click("Play from here")
+  expect figures(tab) == ["1 par 2", "±7", "3 goal 8"]
+  tab.click("Undo")
+  expect figures(tab) == ["4 par 2", "±5", "0 goal 8"] and tab.count(css(".surging")) == 0
+}

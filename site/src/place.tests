@@ -1,5 +1,5 @@
 import test_tabs { css, wait }
-import ./helpers { SlowStopwatch, caption, drawn_plume, figures, open_game, title }
+import ./helpers { SlowStopwatch, caption, drawn_plume, figures, medals_listed, open_game, title }
 import ./pacing { Stopwatch }
 
 test "a wild plume is the same after a reload, and can be cleared at par" with test_tabs {
@@ -56,4 +56,20 @@ test "a wild plume that's left unfinished never arrives"
   wait(6s)
   expect title(tab) == "1. Stromboli"
   expect figures(tab) == ["0 par 1", "±3", "0 goal 1"]
+}
+
+test "a wild plume's win shows its medals, and saves only its date" with test_tabs {
+  set_time_limit(120s)
+  tab = open_game("/?wild=2")
+  for _ in 0..3 {
+    tab.click("Hint")
+    tab.click(css(".hinted"))
+  }
+
+  wait(5s)
+  expect tab.texts(css(".result h2")) == ["Cleared in 3 gusts, ending with 10 bolts"]
+  expect tab.count(css(".result .earned")) == 3 and tab.is_visible("New wild plume")
+  expect medals_listed(tab) == 0
+  expect tab.stored(:local, "game/wild/2") is none and tab.stored(:local, "progress") is none
+  expect tab.stored(:local, "changed/wild/2") is not none
 }

@@ -249,3 +249,15 @@ test "a win sets aside a save that couldn't be read in full" {
   expect tab.stored_keys(:local).filter(it => it.starts_with("progress.")) == [key]
   expect tab.stored(:local, key) == text and medals_listed(tab) == 3
 }
+
+test "a bare address opens the last volcano if only that is left, and then the first" {
+  set_time_limit(120s)
+  tab = open_game()
+  bests = levels[..15].map(level => `"` + level.name + `":{"fewest_gusts":9,"longest_finale":1}`)
+  tab.store(:local, "progress", `{"by_volcano":{` + bests.join(",") + `}}`)
+  tab.visit("/")
+  expect title(tab) == "16. Hunga Tonga"
+  blow(tab, "2R 4L 4L", patience: 0s)
+  tab.visit("/")
+  expect title(tab) == "1. Stromboli" and tab.address() == "/?volcano=1"
+}
