@@ -7,9 +7,11 @@ import ./keys
 import ./medals { Result }
 import ./pacing { BrowserStopwatch, Stopwatch }
 import ./picture/layout { least_width, panel_width }
+import ./playback
 import ./pointer
 import ./progress
 import ./session
+import ./shown
 import ./sky { Sky }
 import ./viewport
 
@@ -43,7 +45,7 @@ view Page() {
       if session.has_refused_link {
         <p class="notice" role="alert">"That replay can't be played."</p>
       }
-      if session.final_score is some(score) {
+      if shown.final_score is some(score) {
         <Result score={score}/>
       } else {
         <Caption/>
@@ -56,11 +58,11 @@ view Page() {
 view Figures() {
   <dl class="figures">
     <div>
-      <dt>"Gusts"</dt><dd>"{session.gusts_shown} "<small>"par {session.par.gusts}"</small></dd>
+      <dt>"Gusts"</dt><dd>"{shown.gusts} "<small>"par {session.par.gusts}"</small></dd>
     </div>
-    <div><dt>"Charge"</dt><dd>"±{session.shown.charge_left()}"</dd></div>
-    <div class.surging={session.bolts_fired > 0 and not session.is_settled}>
-      <dt>"Chain"</dt><dd>"{session.bolts_fired} "<small>"goal {session.par.finale}"</small></dd>
+    <div><dt>"Charge"</dt><dd>"±{shown.plume.charge_left()}"</dd></div>
+    <div class.surging={shown.chain > 0 and not playback.is_settled}>
+      <dt>"Chain"</dt><dd>"{shown.chain} "<small>"goal {session.par.finale}"</small></dd>
     </div>
   </dl>
 }

@@ -1,6 +1,7 @@
 // The line of words under the plume, which says whatever is most useful just now.
 import ./hints { Hint }
 import ./picture/cells { signed }
+import ./playback
 import ./pointer
 import ./rules/game { Game, is_stranded }
 import ./rules/lightning { Bolt, supply }
@@ -19,7 +20,7 @@ fn words() -> Text {
   if pointer.forecast is some(ahead) { return describe_price(ahead) + describe_forecast(ahead) }
   if pointer.probe is some(bolt) { return describe_probe(session.game.plume, bolt) }
   if hints.hint is some(hint) { return describe_hint(hint) }
-  if session.is_settled and is_stranded(session.game.plume) {
+  if playback.is_settled and is_stranded(session.game.plume) {
     return "The channels have gone cold, and these pockets can never meet. Undo, or restart."
   }
 

@@ -1,5 +1,6 @@
 // What a mouse or a finger is doing on the canvas: dragging a layer, or pointing at a pocket.
 import ./picture/geometry { Point }
+import ./playback
 import ./rules/drag { Drag, Haul }
 import ./rules/game { Game }
 import ./rules/lightning { Bolt }
@@ -22,7 +23,7 @@ pub live aimed: Haul? = @drag?.haul()
 // What would happen if the layer were let go now.
 pub live forecast: Game? = @aimed?.forecast(session.game)
 
-pub live probe: Bolt? = if session.is_settled and @pointed_cell is some(cell) {
+pub live probe: Bolt? = if playback.is_settled and @pointed_cell is some(cell) {
   nearest_miss(session.game.plume, cell)
 } else {
   none
@@ -61,7 +62,7 @@ pub fn move(event: PointerEvent) {
   // A tap may wobble a little, and still be a tap.
   if moved.slide().abs() > 0.2 {
     @pointed_cell = none
-    session.skip_lightning()
+    playback.skip()
   }
 }
 

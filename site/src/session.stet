@@ -1,19 +1,17 @@
-// The game that's being played, and how much of its lightning has been shown.
+// The game that's being played.
 import browser
 import router
 import extra/undo { History }
 import ./kept
 import ./pacing { Pace }
-import ./picture/timetable { long_ago }
 import ./place { Place, from_query }
+import ./playback
 import ./progress
 import ./rules/campaign { levels }
 import ./rules/drag { Haul }
 import ./rules/forge { Forge, Puzzle, wild_recipe }
-import ./rules/game { Game, Score }
-import ./rules/lightning { Turn }
+import ./rules/game { Game }
 import ./rules/link { read_link }
-import ./sound
 import ./watching
 
 pub var place = Place.volcano(0)
@@ -33,39 +31,11 @@ tested claim if watching.replay is some(replay) {
   replay.game.start == @puzzle.plume and (watching.is_sent or replay.game == @game)
 }
 
-// A long drag blows its gusts at once, and they're shown one after another. This many are waiting.
-var turns_waiting: Size = 0
-pub live turns_begun = Size(@game.turns.size - @turns_waiting)
-live turn_shown: Turn? = @game.turns[..@turns_begun].last()
-
-// Seconds since the gust that's being shown.
-pub var elapsed = long_ago
-
-// How many cells the layer had been dragged beyond where that gust found it.
-pub var head_start = 0.0
-
 pub live par = @puzzle.solution.score()
 pub live is_forging = @puzzle.plume.is_clear()
 
-// What's shown follows a replay's step, and otherwise the lightning.
-pub live shown =
-  watching.replay?.plume() else timetable.plume_at(@game.start, @turn_shown, @elapsed)
-
-pub live gusts_shown = watching.replay?.step.gusts else @game.turns.size
-
-pub live bolts_fired =
-  watching.replay?.chain_so_far() else timetable.bolts_fired(@turn_shown, @elapsed)
-
-pub live is_settled = @turns_waiting == 0 and @elapsed >= timetable.end_time(@turn_shown)
 pub live can_blow = not @game.plume.is_clear() and not watching.is_open
 pub live can_undo = not @game.turns.is_empty() or @put_aside.can_undo()
-
-// The score, once the last bolt has been shown.
-pub live final_score: Score? = if @is_settled and not watching.is_open {
-  @game.score()
-} else {
-  none
-}
 
 live requested = from_query(router.query("volcano"), router.query("wild"))
 
@@ -144,23 +114,16 @@ fn begin(take next: Puzzle, take next_game: Game) {
   @put_aside.clear()
   @cut_at = 0
   watching.close()
-  skip_lightning()
+  playback.skip()
 }
 
-// A gust that comes during the lightning cuts it short, so the player never has to wait.
 pub fn blow(haul: Haul, already_moved: F64 = 0.0) {
   if watching.is_open { return }
   gusts = haul.blow_in(edit @game)
   if gusts == 0 { return }
   if @place is :volcano(index) and @game.score() is some(score) { progress.record(index, score) }
   keep_game()
-
-  // The drag has shown all that there is to see of the gusts before the first bolt.
-  added = @game.turns[@game.turns.size - gusts..]
-  quiet = added.find_where(turn => not turn.chain.is_empty()) else gusts - 1
-  @turns_waiting = gusts - quiet - 1
-  @head_start = already_moved - F64(quiet)
-  play_turns()
+  playback.start(gusts, already_moved)
 }
 
 pub fn take_back() {
@@ -174,7 +137,7 @@ pub fn take_back() {
   }
 
   keep_game()
-  skip_lightning()
+  playback.skip()
 }
 
 pub fn start_over() {
@@ -203,7 +166,7 @@ fn cut_game(gusts: Size) {
   @cut_at = gusts
   @game.keep_first(gusts)
   keep_game()
-  skip_lightning()
+  playback.skip()
 }
 
 fn keep_game() {
@@ -214,7 +177,7 @@ fn keep_game() {
 
 pub fn open_replay() {
   if watching.is_open or @game.turns.is_empty() { return }
-  skip_lightning()
+  playback.skip()
   @has_refused_link = false
   watching.open_own(@game)
 }
@@ -222,39 +185,4 @@ pub fn open_replay() {
 // A link's replay stays open until the ordinary address has brought the viewer's own game.
 pub fn close_replay() {
   if watching.is_sent { router.push(@place.address()) } else { watching.close() }
-}
-
-pub fn skip_lightning() {
-  play_turns.stop()
-  @turns_waiting = 0
-  @elapsed = long_ago
-}
-
-action play_turns() {
-  restart if running
-
-  @elapsed = 0.0
-  sound.gust()
-  var last_frame = await Window.next_frame()
-  while @elapsed < timetable.end_time(@turn_shown) + timetable.sunrise_time {
-    now = await Window.next_frame()
-
-    // A hidden tab gets no frames, and its lightning waits for the player to come back.
-    advance(min(now - last_frame, 250.0) / 1000.0)
-    last_frame = now
-  }
-
-  @elapsed = long_ago
-}
-
-fn advance(seconds: F64) {
-  (fired_before, was_settled) = (@bolts_fired, @is_settled)
-  @elapsed += seconds
-  if @bolts_fired > fired_before { sound.thunder(@bolts_fired - 1) }
-  if @final_score is not none and not was_settled { sound.sunrise() }
-  if @turns_waiting > 0 and @elapsed >= timetable.end_time(@turn_shown) {
-    @turns_waiting -= 1
-    (@elapsed, @head_start) = (0.0, 0.0)
-    sound.gust()
-  }
 }

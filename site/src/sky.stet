@@ -3,12 +3,14 @@ import browser
 import ./picture/cells { signed }
 import ./picture/paint { Pen }
 import ./picture/scene { Scene, Scenery }
+import ./playback
 import ./pointer
 import ./rules/grid { column_of, columns, layer_of }
 import ./rules/lightning { Flash }
 import ./rules/plume { Plume }
 import ./rules/reach
 import ./session
+import ./shown
 import ./viewport
 import ./watching
 
@@ -39,11 +41,11 @@ fn paint_frame(pen: Pen, scenery: Scenery) {
   is_gentle = Window.matches_media("(prefers-reduced-motion: reduce)")
   frame = Scene {
     layout: viewport.layout,
-    played: session.game.turns[..session.turns_begun],
+    played: session.game.turns[..playback.turns_begun],
     replay: watching.replay,
-    plume: session.shown,
-    elapsed: session.elapsed,
-    head_start: session.head_start,
+    plume: shown.plume,
+    elapsed: playback.elapsed,
+    head_start: playback.head_start,
     seconds: if is_gentle { 0.0 } else { window.performance.now() / 1000.0 },
     is_gentle,
     drag: pointer.drag,
