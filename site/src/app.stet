@@ -14,6 +14,7 @@ import ./session
 import ./shown
 import ./sky { Sky }
 import ./viewport
+import ./visit
 
 with Stopwatch = BrowserStopwatch {}
 
@@ -34,15 +35,15 @@ view Page() {
   >
     <Sky/>
     <header>
-      <hgroup><h1>"Lightning in the Ash"</h1><p class="place">{session.place.title()}</p></hgroup>
-      if not session.is_forging { <Figures/> }
+      <hgroup><h1>"Lightning in the Ash"</h1><p class="place">{visit.place.title()}</p></hgroup>
+      if not visit.is_forging { <Figures/> }
     </header>
     <Arrows/>
     <footer>
       if kept.has_unsaved or progress.has_unsaved {
         <p class="notice" role="alert">"Your changes couldn't be saved on this device."</p>
       }
-      if session.has_refused_link {
+      if visit.has_refused_link {
         <p class="notice" role="alert">"That replay can't be played."</p>
       }
       if shown.final_score is some(score) {

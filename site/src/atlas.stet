@@ -4,13 +4,13 @@ import ./medals { Medals }
 import ./place { Place, random_wild }
 import ./progress
 import ./rules/campaign { levels }
-import ./session
+import ./visit
 
 const pars = levels.map(level => level.puzzle().solution.score())
 
 pub view Atlas(on.close) {
   fn choose(chosen: Place) {
-    session.go_to(chosen)
+    visit.go_to(chosen)
     on.close()
   }
 
@@ -21,8 +21,8 @@ pub view Atlas(on.close) {
         volcano = Place.volcano(index)
         <button
           class="plain volcano"
-          aria-current={session.place == volcano}
-          autofocus={session.place == volcano}
+          aria-current={visit.place == volcano}
+          autofocus={visit.place == volcano}
           on.click={choose(volcano)}
         >
           <strong>{volcano.title()}</strong>

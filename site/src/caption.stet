@@ -8,6 +8,7 @@ import ./rules/lightning { Bolt, supply }
 import ./rules/plume { Plume }
 import ./rules/replay { Replay }
 import ./session
+import ./visit
 import ./watching
 
 pub view Caption() {
@@ -15,7 +16,7 @@ pub view Caption() {
 }
 
 fn words() -> Text {
-  if session.is_forging { return "The mountain stirs…" }
+  if visit.is_forging { return "The mountain stirs…" }
   if watching.replay is some(replay) { return describe_step(replay) }
   if pointer.forecast is some(ahead) { return describe_price(ahead) + describe_forecast(ahead) }
   if pointer.probe is some(bolt) { return describe_probe(session.game.plume, bolt) }
@@ -24,7 +25,7 @@ fn words() -> Text {
     return "The channels have gone cold, and these pockets can never meet. Undo, or restart."
   }
 
-  session.place.advice()
+  visit.place.advice()
 }
 
 fn describe_price(ahead: Game) -> Text {

@@ -12,6 +12,7 @@ import ./session
 import ./share { Share }
 import ./sound
 import ./viewport
+import ./visit
 import ./watching
 
 // A button at each end of each layer.
@@ -57,7 +58,7 @@ view WatchButtons(game: Game) {
   if not watching.is_sent {
     <button
       class="ghost"
-      disabled={session.gusts_to_play_from is none}
+      disabled={watching.gusts_to_play_from is none}
       on.click={session.play_from_here()}
     >
       <Icon name={icons.play}/>"Play from here"
@@ -73,7 +74,7 @@ view ReplayButton() {
     class="ghost"
     class.done={watching.is_open}
     disabled={not watching.is_open and session.game.turns.is_empty()}
-    on.click={if watching.is_open { session.close_replay() } else { session.open_replay() }}
+    on.click={if watching.is_open { visit.close_replay() } else { watching.open_own() }}
   >
     if watching.is_open {
       <Icon name={icons.check}/>"Done"

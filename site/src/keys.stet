@@ -6,6 +6,7 @@ import ./rules/drag { Haul }
 import ./rules/plume { Gust, Wind }
 import ./rules/replay { Move }
 import ./session
+import ./visit
 import ./watching
 
 pub type Order =
@@ -62,9 +63,9 @@ pub fn press(event: KeyEvent) {
     :hint => hints.ask()
     :measure => pointer.point_at_next_pocket()
     :let_go => pointer.cancel()
-    :replay => session.open_replay()
+    :replay => watching.open_own()
     :step(move) => watching.move(move)
-    :done => session.close_replay()
+    :done => visit.close_replay()
   }
 }
 

@@ -4,6 +4,7 @@ import ./place { random_wild }
 import ./rules/campaign { levels }
 import ./rules/game { Medal, Score }
 import ./session
+import ./visit
 
 fn goal(medal: Medal, par: Score) -> Text {
   match medal {
@@ -41,12 +42,12 @@ pub view Result(score: Score) {
       "ending with {score.finale.with_noun("bolt", "bolts")}"
     </h2>
     <Medals score={score} par={session.par}/>
-    if session.place is :volcano(index) and index + 1 < levels.size {
-      <button class="primary" autofocus on.click={session.go_to(:volcano(index + 1))}>
+    if visit.place is :volcano(index) and index + 1 < levels.size {
+      <button class="primary" autofocus on.click={visit.go_to(:volcano(index + 1))}>
         "Next volcano"<Icon name={icons.arrow_right}/>
       </button>
     } else {
-      <button class="primary" autofocus on.click={session.go_to(random_wild())}>
+      <button class="primary" autofocus on.click={visit.go_to(random_wild())}>
         "New wild plume"<Icon name={icons.arrow_right}/>
       </button>
     }

@@ -3,12 +3,12 @@ import browser
 import widgets/dialog { Dialog }
 import ./rules/game { Game }
 import ./rules/link { most_gusts, write_link }
-import ./session
+import ./visit
 
 pub view Share(game: Game, on.close) {
   var page = "{window.origin}{window.location.pathname}"
   var outcome = ""
-  live link = write_link(game).map(gusts => "{@page}{session.place.address()}&replay={gusts}")
+  live link = write_link(game).map(gusts => "{@page}{visit.place.address()}&replay={gusts}")
 
   fn copy_link(link: Text) {
     is_copied = await Clipboard.write(link)

@@ -1,5 +1,6 @@
 // The replay that's being watched. It has a game of its own, and can't change the player's.
 import ./pacing { Pace }
+import ./playback
 import ./rules/game { Game }
 import ./rules/replay { Move, Replay }
 import ./rules/verdict { Judge, Standing, Verdict }
@@ -11,6 +12,16 @@ pub live is_open = @replay is not none
 // Whether it came from a link, and isn't of the player's own game.
 pub var is_sent = false
 
+// The gusts up to the replay's step, if that's a rest of the player's own game, and not the last.
+pub live gusts_to_play_from: Size? = if not @is_sent
+    and @replay is some(replay)
+    and replay.is_at_rest()
+    and replay.can_move(:next_step) {
+  replay.step.gusts
+} else {
+  none
+}
+
 live standing: Standing? = if @replay is some(replay) and replay.is_at_rest() {
   Standing { plume: replay.plume(), gusts: replay.step.gusts, par: session.par }
 } else {
@@ -20,7 +31,11 @@ live standing: Standing? = if @replay is some(replay) and replay.is_at_rest() {
 // A verdict is kept with what it's about, so that it can't be shown on another step.
 var judged: (Standing, Verdict)? = none
 
-pub fn open_own(game: Game) { @replay = Replay.from_last_gust(game) }
+pub fn open_own() {
+  if @is_open or session.game.turns.is_empty() { return }
+  playback.skip()
+  @replay = Replay.from_last_gust(session.game)
+}
 
 pub fn open_sent(game: Game) {
   @replay = Replay.from_start(game)
