@@ -41,7 +41,7 @@ view Arrow(gust: Gust) {
 }
 
 view PlayButtons() {
-  <button class="ghost" disabled={not session.can_undo} on.click={session.take_back()}>
+  <button class="ghost" disabled={not session.can_undo} on.click={session.undo()}>
     <Icon name={icons.undo_2}/>"Undo"
   </button>
   <button class="ghost" disabled={session.game.turns.is_empty()} on.click={session.start_over()}>

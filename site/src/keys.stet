@@ -58,7 +58,7 @@ pub fn press(event: KeyEvent) {
     :move(layers) => move_cursor(layers)
     // Every gust counts against par, so a key that's held down blows only once.
     :blow(wind) => if not event.repeat { blow_chosen(wind) }
-    :undo => session.take_back()
+    :undo => session.undo()
     :start_over => session.start_over()
     :hint => hints.ask()
     :measure => pointer.point_at_next_pocket()

@@ -1,9 +1,9 @@
-// The game that's being played.
-import extra/undo { History }
+// The game that's being played, and every change that the player can make to it.
 import ./kept
 import ./playback
 import ./progress
 import ./rules/campaign { levels }
+import ./rules/cuts { Cuts }
 import ./rules/drag { Haul }
 import ./rules/forge { Puzzle }
 import ./rules/game { Game }
@@ -12,12 +12,7 @@ import ./watching
 
 pub var puzzle = levels[0].puzzle()
 pub var game = Game(@puzzle.plume)
-
-// The games that Restart and Play from here have put aside, each with its own `cut_at`.
-var put_aside = History<(Game, Size)>.new()
-
-// How many gusts were kept of the last of those. Undo returns to it once it's back at that many.
-var cut_at: Size = 0
+var cuts = Cuts()
 
 // Par, and a hint that's read from the known solution, are only true of the puzzle's own plume.
 tested claim @game.start == @puzzle.plume
@@ -28,13 +23,13 @@ tested claim if watching.replay is some(replay) {
 
 pub live par = @puzzle.solution.score()
 pub live can_blow = not @game.plume.is_clear() and not watching.is_open
-pub live can_undo = not @game.turns.is_empty() or @put_aside.can_undo()
+pub live can_undo = @cuts.can_undo(@game)
 
+// The game is shown at rest, and the cuts of any earlier one are forgotten.
 pub fn begin(take next: Puzzle, take next_game: Game) {
   @game = next_game
   @puzzle = next
-  @put_aside.clear()
-  @cut_at = 0
+  @cuts = Cuts()
   watching.close()
   playback.skip()
 }
@@ -51,16 +46,8 @@ pub fn blow(haul: Haul, already_moved: F64 = 0.0) {
   playback.start(gusts, already_moved)
 }
 
-pub fn take_back() {
-  if watching.is_open { return }
-  if @game.turns.size == @cut_at and @put_aside.can_undo() {
-    var latest = (@game, @cut_at)
-    @put_aside.undo(edit latest)
-    (@game, @cut_at) = latest
-  } else if not @game.take_back() {
-    return
-  }
-
+pub fn undo() {
+  if watching.is_open or not @cuts.undo(edit @game) { return }
   keep_game()
   playback.skip()
 }
@@ -75,11 +62,8 @@ pub fn play_from_here() {
   cut_game(gusts)
 }
 
-// This is a step like any other, so Undo brings the game back.
 fn cut_game(gusts: Size) {
-  @put_aside.record((@game, @cut_at))
-  @cut_at = gusts
-  @game.keep_first(gusts)
+  @cuts.cut(edit @game, gusts)
   keep_game()
   playback.skip()
 }
