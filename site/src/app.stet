@@ -2,7 +2,6 @@
 import browser
 import ./caption { Caption }
 import ./controls { Arrows, Toolbar }
-import ./kept
 import ./keys
 import ./medals { Result }
 import ./pacing { BrowserStopwatch, Stopwatch }
@@ -10,6 +9,7 @@ import ./picture/layout { least_width, panel_width }
 import ./playback
 import ./pointer
 import ./progress
+import ./saving
 import ./session
 import ./shown
 import ./sky { Sky }
@@ -40,7 +40,7 @@ view Page() {
     </header>
     <Arrows/>
     <footer>
-      if kept.has_unsaved or progress.has_unsaved {
+      if saving.has_unsaved {
         <p class="notice" role="alert">"Your changes couldn't be saved on this device."</p>
       }
       if visit.has_refused_link {

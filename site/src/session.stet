@@ -1,5 +1,4 @@
 // The game that's being played, and every change that the player can make to it.
-import ./kept
 import ./playback
 import ./progress
 import ./rules/campaign { levels }
@@ -7,6 +6,7 @@ import ./rules/cuts { Cuts }
 import ./rules/drag { Haul }
 import ./rules/forge { Puzzle }
 import ./rules/game { Game }
+import ./saving
 import ./visit
 import ./watching
 
@@ -42,13 +42,13 @@ pub fn blow(haul: Haul, already_moved: F64 = 0.0) {
     progress.record(index, score)
   }
 
-  keep_game()
+  saving.save_change(visit.place, @game)
   playback.start(gusts, already_moved)
 }
 
 pub fn undo() {
   if watching.is_open or not @cuts.undo(edit @game) { return }
-  keep_game()
+  saving.save_change(visit.place, @game)
   playback.skip()
 }
 
@@ -64,11 +64,6 @@ pub fn play_from_here() {
 
 fn cut_game(gusts: Size) {
   @cuts.cut(edit @game, gusts)
-  keep_game()
+  saving.save_change(visit.place, @game)
   playback.skip()
-}
-
-fn keep_game() {
-  kept.keep(visit.place, @game)
-  progress.save_held()
 }

@@ -11,8 +11,9 @@ const recent_key = "recent-wild"
 // and is stored even then, so that a tab which holds an older change can tell.
 data Entry { text: Text?, date: Int }
 
-// A change that isn't wholly in storage yet, with what storage was last seen to have in its place.
-data Held { place: Place, entry: Entry, stale: Entry }
+// A change that isn't wholly in storage yet. `last_stored` is what storage had at its place when
+// this tab last looked, so anything newer there came from another tab.
+data Held { place: Place, entry: Entry, last_stored: Entry }
 
 // The latest change comes first.
 pub type Shelf { held: List<Held> = [] }
@@ -21,7 +22,7 @@ pub fn Shelf.new() -> Shelf { Shelf {} }
 
 // A change that's held only for its date, or for the list of wild plumes, has nothing to lose.
 pub fn Shelf.has_unsaved(self) -> Bool {
-  @held.any(change => change.entry.text != change.stale.text)
+  @held.any(change => change.entry.text != change.last_stored.text)
 }
 
 fn name_of(place: Place) -> Text {
@@ -44,7 +45,7 @@ fn stored_at(place: Place) -> Entry {
 // fit. A text that's gone doesn't, since a tab that drops a wild game can't see this one's changes.
 fn Held.is_overtaken(self) -> Bool {
   now = stored_at(@place)
-  now.date > @stale.date or (now.text is not none and now.text != @stale.text)
+  now.date > @last_stored.date or (now.text is not none and now.text != @last_stored.text)
 }
 
 // Lets go of the changes that other tabs have overtaken.
@@ -54,7 +55,7 @@ pub fn Shelf.catch_up(edit self) {
 }
 
 fn Shelf.reread(edit self) {
-  for edit change in @held { change.stale = stored_at(change.place) }
+  for edit change in @held { change.last_stored = stored_at(change.place) }
 }
 
 pub fn Shelf.latest_at(self, place: Place) -> Text? {
@@ -62,16 +63,19 @@ pub fn Shelf.latest_at(self, place: Place) -> Text? {
   (change?.entry else stored_at(place)).text
 }
 
-pub fn Shelf.keep(edit self, place: Place, text: Text?) {
+// Holds a change in place of any earlier one there, and then writes out all that there's room for.
+pub fn Shelf.put(edit self, place: Place, text: Text?) {
   @catch_up()
-  change = Held { place, entry: Entry { text, date: @next_date(place) }, stale: stored_at(place) }
-  @held.retain(other => other.place != place)
-  @held.insert(0, change)
+  entry = Entry { text, date: @next_date(place) }
+  @let_go(place)
+  @held.insert(0, Held { place, entry, last_stored: stored_at(place) })
 
-  // One save can make room for another that has just been refused.
-  while @save_one() {}
+  // One write can make room for another that has just been refused.
+  while @write_first_that_fits() is some(written) { @let_go(written) }
   @reread()
 }
+
+fn Shelf.let_go(edit self, place: Place) { @held.retain(change => change.place != place) }
 
 // A clock can be set back, and a change still has to come after those that are known.
 fn Shelf.next_date(self, place: Place) -> Int {
@@ -81,34 +85,41 @@ fn Shelf.next_date(self, place: Place) -> Int {
   date
 }
 
-// Returns false if there's no room for any.
-fn Shelf.save_one(edit self) -> Bool {
+// Returns the place of the change that was written, or none if there's no room for any.
+fn Shelf.write_first_that_fits(edit self) -> Place? {
   for change in copy @held {
-    if @store(change) {
-      @held.retain(other => other.place != change.place)
-      return true
-    }
+    if @write(change) { return change.place }
   }
 
-  false
+  none
 }
 
-fn Shelf.store(edit self, change: Held) -> Bool {
+// Writes the game, the list if it's a wild one, and the date. Returns false at the first of those
+// that storage refuses. An eleventh wild game costs the oldest its place.
+fn Shelf.write(edit self, change: Held) -> Bool {
   if not Storage.set(:local, game_key(change.place), change.entry.text) { return false }
-  if change.place is :wild(number) and not @update_recent(number, change.entry) { return false }
+  if change.place is :wild(number) {
+    (recent, pushed_out) = @recent_after(number, change.entry)
+    if pushed_out is some(oldest) { @delete_game(:wild(oldest)) }
+    if not Storage.set(:local, recent_key, json.encode(recent)) { return false }
+  }
+
   Storage.set(:local, date_key(change.place), "{change.entry.date}")
 }
 
-fn Shelf.update_recent(edit self, number: u32, entry: Entry) -> Bool {
+// Its date stays, so that another tab can't bring back an older game there.
+fn Shelf.delete_game(edit self, place: Place) {
+  _ = Storage.set(:local, game_key(place), none)
+  @let_go(place)
+}
+
+// The list of wild plumes once this one has changed, and the plume that no longer fits in it.
+fn Shelf.recent_after(self, number: u32, entry: Entry) -> (Recent, u32?) {
   var recent = stored_recent()
   var dates = @dates_of(recent)
   dates[number] = entry.date
-  if entry.text is not none and recent.put(number, dates) is some(oldest) {
-    _ = Storage.set(:local, game_key(:wild(oldest)), none)
-    @held.retain(change => change.place != :wild(oldest))
-  }
-
-  Storage.set(:local, recent_key, json.encode(recent))
+  pushed_out = if entry.text is none { none } else { recent.put(number, dates) }
+  (recent, pushed_out)
 }
 
 // The listed plumes that still have games. If the list is damaged, a new one is begun. The games

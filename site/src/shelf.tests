@@ -90,7 +90,7 @@ test "only a later change there, or ten newer wild games, can cost a game" (
     if is_contested and not has_found_room { continue }
 
     text: Text? = if rng.below(6) == 0 { none } else { "gust ".repeat(5 + 10 * rng.below(4)) }
-    tabs[tab].keep(place, text)
+    tabs[tab].put(place, text)
     note(edit changes, Change { tab, place, text, has_found_room })
 
     for change in changes {
@@ -112,54 +112,54 @@ test "only a later change there, or ten newer wild games, can cost a game" (
 test "a later change that leaves the text as it was still wins, even if the clock has gone back" {
   (place, text) = (each(places[0], places[2]), each(none, some("1L")))
   var first = Shelf(), second = Shelf()
-  if text is not none { first.keep(place, text) }
+  if text is not none { first.put(place, text) }
   Storage.room = 0
-  first.keep(place, "1L 4R")
+  first.put(place, "1L 4R")
   Storage.room = none
   Clock.ms += each(-3_600_000, 0, 1000)
-  second.keep(place, text)
+  second.put(place, text)
   first.catch_up()
   expect not first.has_unsaved()
-  first.keep(places[1], "2L")
+  first.put(places[1], "2L")
   expect Shelf().latest_at(place) == text
 }
 
 test "if two tabs both hold changes at one place, one is kept and neither goes on warning" {
   var tabs = [Shelf(), Shelf()]
   Storage.room = 0
-  for i in 0..2 { tabs[i].keep(places[0], "game {i}") }
+  for i in 0..2 { tabs[i].put(places[0], "game {i}") }
   Storage.room = none
   saver = each(0, 1)
-  tabs[saver].keep(places[1], "2L")
+  tabs[saver].put(places[1], "2L")
   tabs[1 - saver].catch_up()
   expect tabs.all(tab => tab.latest_at(places[0]) == "game {saver}" and not tab.has_unsaved())
 }
 
 test "making room by clearing all of storage costs no held game" {
   var tab = Shelf()
-  tab.keep(places[2], "1L")
+  tab.put(places[2], "1L")
   Storage.room = 0
-  tab.keep(places[2], "1L 4R")
+  tab.put(places[2], "1L 4R")
   Storage.texts.clear()
   Storage.room = none
-  tab.keep(places[0], "2L")
+  tab.put(places[0], "2L")
   expect Shelf().latest_at(places[2]) == "1L 4R"
 }
 
 test "a change that makes room saves a held game at once" {
   var tab = Shelf()
-  tab.keep(places[0], "gust ".repeat(20))
+  tab.put(places[0], "gust ".repeat(20))
   Storage.room = 0
-  tab.keep(places[1], "2L")
-  tab.keep(places[0], none)
+  tab.put(places[1], "2L")
+  tab.put(places[0], none)
   expect not tab.has_unsaved() and Shelf().latest_at(places[1]) == "2L"
 }
 
 test "a damaged date doesn't make a wild game the oldest" {
   var tab = Shelf()
-  for number in u32(1)..=10 { tab.keep(:wild(number), "1L") }
+  for number in u32(1)..=10 { tab.put(:wild(number), "1L") }
   Storage.texts["changed/wild/5"] = each("oops", "-1", "9223372036854775807", "72057594037927936")
-  tab.keep(:wild(11), "1L")
+  tab.put(:wild(11), "1L")
   for number in u32(1)..=11 {
     expect (tab.latest_at(:wild(number)) is none) == (number == 1)
   }

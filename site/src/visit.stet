@@ -2,7 +2,6 @@
 // either the game that's kept there or a link's replay.
 import browser
 import router
-import ./kept
 import ./pacing { Pace }
 import ./place { Place, from_query }
 import ./progress
@@ -10,6 +9,7 @@ import ./rules/campaign { levels }
 import ./rules/forge { Forge, Puzzle, wild_recipe }
 import ./rules/game { Game }
 import ./rules/link { read_link }
+import ./saving
 import ./session
 import ./watching
 
@@ -69,7 +69,7 @@ fn forge_wild(number: u32) -> Puzzle {
 fn arrive(puzzle: Puzzle) {
   @is_forging = false
   if linked_game(puzzle) is some(sent) { return watch_sent(puzzle, sent) }
-  session.begin(puzzle, kept.open(@place, puzzle.plume))
+  session.begin(puzzle, saving.game_at(@place, puzzle.plume))
   if @link is not none { tell_of_refusal() }
 
   // A refused link is dropped from the address. A bare address is filled in, so that Back still
