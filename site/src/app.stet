@@ -19,7 +19,7 @@ import ./visit
 with Stopwatch = BrowserStopwatch {}
 
 // Only the player's own gust can earn a medal, so no replay or link can.
-claim never uses progress.record except [session.blow]
+claim never uses progress.add_win except [session.blow]
 
 // A drag costs nothing until it's let go. The only other gusts are those of the keys and arrows.
 claim never uses session.blow except [pointer.release, keys.press, controls.Arrows]

@@ -4,8 +4,8 @@ import storage
 import ./place { Place }
 import ./progress
 import ./rules/game { Game }
+import ./rules/kept_game { resume, write_down }
 import ./rules/plume { Plume }
-import ./rules/record { resume, write_down }
 import ./shelf { Shelf }
 
 var games = Shelf()

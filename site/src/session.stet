@@ -39,7 +39,7 @@ pub fn blow(haul: Haul, already_moved: F64 = 0.0) {
   gusts = haul.blow_in(edit @game)
   if gusts == 0 { return }
   if visit.place is :volcano(index) and @game.score() is some(score) {
-    progress.record(index, score)
+    progress.add_win(index, score)
   }
 
   saving.save_change(visit.place, @game)

@@ -5,7 +5,7 @@ import ./plume { Wind }
 
 const etna = levels[1].puzzle().plume
 
-fn text_of(gusts: Str) -> Text { json.encode(Record { gusts: read_gusts(gusts) }) }
+fn text_of(gusts: Str) -> Text { json.encode(KeptGame { gusts: read_gusts(gusts) }) }
 
 test "any game comes back the same, unless it hasn't begun or is won" (
   level: u8,
