@@ -1,25 +1,25 @@
 // How much of the game's lightning has been shown. A gust is worked out at once, and this then
 // plays it out a bolt at a time, with its sound.
 import browser
-import ./picture/timetable { long_ago }
-import ./rules/lightning { Turn }
+import ./picture/timetable { Playhead, long_ago }
 import ./session
 import ./sound
 
 // A long drag blows its gusts at once, and they're shown one after another. This many are waiting.
 var turns_waiting: Size = 0
 pub live turns_begun = Size(session.game.turns.size - @turns_waiting)
-live turn_shown: Turn? = session.game.turns[..@turns_begun].last()
 
 // Seconds since the gust that's being shown.
-pub var elapsed = long_ago
+var elapsed = long_ago
+
+pub live playhead = Playhead { turn: session.game.turns[..@turns_begun].last(), elapsed: @elapsed }
 
 // How many cells the layer had been dragged beyond where that gust found it.
 pub var head_start = 0.0
 
-pub live plume = timetable.plume_at(session.game.start, @turn_shown, @elapsed)
-pub live bolts_fired = timetable.bolts_fired(@turn_shown, @elapsed)
-pub live is_settled = @turns_waiting == 0 and @elapsed >= timetable.end_time(@turn_shown)
+pub live plume = @playhead.plume(session.game.start)
+pub live bolts_fired = @playhead.bolts_fired()
+pub live is_settled = @turns_waiting == 0 and @playhead.is_past_chain()
 
 // Shows the game's last few gusts, whose layer a drag has already moved by this many cells. That
 // cuts short any earlier lightning, so the player never has to wait.
@@ -45,7 +45,7 @@ action play_turns() {
   @elapsed = 0.0
   sound.gust()
   var last_frame = await Window.next_frame()
-  while @elapsed < timetable.end_time(@turn_shown) + timetable.sunrise_time {
+  while not @playhead.is_past_sunrise() {
     now = await Window.next_frame()
 
     // A hidden tab gets no frames, and its lightning waits for the player to come back.
@@ -61,7 +61,7 @@ fn advance(seconds: F64) {
   @elapsed += seconds
   if @bolts_fired > fired_before { sound.thunder(@bolts_fired - 1) }
   if @is_settled and not was_settled and session.game.plume.is_clear() { sound.sunrise() }
-  if @turns_waiting > 0 and @elapsed >= timetable.end_time(@turn_shown) {
+  if @turns_waiting > 0 and @playhead.is_past_chain() {
     @turns_waiting -= 1
     (@elapsed, @head_start) = (0.0, 0.0)
     sound.gust()

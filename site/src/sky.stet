@@ -44,7 +44,7 @@ fn paint_frame(pen: Pen, scenery: Scenery) {
     played: session.game.turns[..playback.turns_begun],
     replay: watching.replay,
     plume: shown.plume,
-    elapsed: playback.elapsed,
+    playhead: playback.playhead,
     head_start: playback.head_start,
     seconds: if is_gentle { 0.0 } else { window.performance.now() / 1000.0 },
     is_gentle,

@@ -39,33 +39,36 @@ pub fn draw_probe(pen: Pen, layout: Layout, plume: Plume, bolt: Bolt) {
   for cell in bolt.path {
     spent += plume.resistance_at(cell)
     color = if spent <= supply(plume, bolt.from, bolt.to) { affordable } else { too_costly }
-    center = layout.center_of(cell)
-    outline_hexagon(pen, center, 0.93 * layout.pitch)
-    stroke(pen, 1.5, color)
-
-    // A pocket's own number is in the middle of its cell.
-    badge = center + Point { y: if plume.charges[cell] == 0 { 0.0 } else { 0.45 * layout.pitch } }
-    radius = max(8.0, 0.15 * layout.pitch)
-    disc(pen, badge, radius, color)
-    write(pen, "{spent}", badge, 1.15 * radius, "#161024")
+    outline_cell(pen, layout, cell, color)
+    Badge.total.draw(pen, layout, plume, cell, spent, color)
   }
 }
 
-// Writes on each cell of a bolt's path what that cell costs.
+// Writes on each cell of a bolt's path what that cell costs. No outline crosses a badge.
 pub fn draw_costs(pen: Pen, layout: Layout, flash: Flash) {
-  for cell in flash.bolt.path {
-    outline_hexagon(pen, layout.center_of(cell), 0.93 * layout.pitch)
-    stroke(pen, 1.5, affordable)
-  }
-
+  for cell in flash.bolt.path { outline_cell(pen, layout, cell, affordable) }
   for i, cost in flash.costs() {
-    cell = flash.bolt.path[i]
-
-    // This is below a pocket's own number, and still inside its cell.
-    drop = if flash.before.charges[cell] == 0 { 0.0 } else { max(13.0, 0.34 * layout.pitch) }
-    badge = layout.center_of(cell) + Point { y: drop }
-    radius = max(8.0, 0.18 * layout.pitch)
-    disc(pen, badge, radius, affordable)
-    write(pen, "{cost}", badge, 1.5 * radius, "#161024")
+    Badge.cost.draw(pen, layout, flash.before, flash.bolt.path[i], cost, affordable)
   }
+}
+
+fn outline_cell(pen: Pen, layout: Layout, cell: Size, color: Str) {
+  outline_hexagon(pen, layout.center_of(cell), 0.93 * layout.pitch)
+  stroke(pen, 1.5, color)
+}
+
+// A disc with a number on it, which in a pocket drops below the pocket's own. `radius` and `drop`
+// are in cell widths, `least_drop` in pixels, and `type_size` in radii. A total can have two
+// digits.
+table Badge | radius: F64 | type_size: F64 | drop: F64 | least_drop: F64 {
+  total     | 0.15        | 1.15           | 0.45      | 0.0
+  cost      | 0.18        | 1.5            | 0.34      | 13.0
+}
+
+fn Badge.draw(self, pen: Pen, layout: Layout, plume: Plume, cell: Size, number: Int, color: Str) {
+  drop = if plume.charges[cell] == 0 { 0.0 } else { max(@least_drop, @drop * layout.pitch) }
+  center = layout.center_of(cell) + Point { y: drop }
+  radius = max(8.0, @radius * layout.pitch)
+  disc(pen, center, radius, color)
+  write(pen, "{number}", center, @type_size * radius, "#161024")
 }

@@ -10,12 +10,12 @@ import ./bolts
 import ./cells
 import ./clouds
 import ./eruption
-import ./geometry { Point, ease_out }
+import ./geometry { Point }
 import ./guides
 import ./landscape
 import ./layout { Layout }
 import ./paint { Pen, prepaint, stamp }
-import ./timetable
+import ./timetable { Playhead }
 
 const cloud_varieties = 11
 
@@ -31,8 +31,7 @@ pub data Scene {
   replay: read Replay?,
   // The plume as far as the lightning or the replay has got.
   plume: read Plume,
-  // Seconds since that turn's gust.
-  elapsed: F64,
+  playhead: Playhead,
   // How many cells the layer had been dragged beyond where that gust found it.
   head_start: F64,
   // The clock for the smoke and the sparks.
@@ -66,13 +65,13 @@ pub fn Scenery.new(layout: Layout, sharpness: F64) -> Scenery {
 
 pub fn Scene.draw(self, pen: Pen, scenery: Scenery) {
   if @replay is some(replay) { return @draw_step(pen, scenery, replay) }
-  daylight = timetable.daylight(@played.last(), @elapsed)
+  daylight = @playhead.daylight()
   @draw_backdrop(pen, scenery, daylight)
   if daylight < 1.0 {
     pen.global_alpha = 1.0 - daylight
     @draw_ash(pen, scenery)
     @draw_hot_cells(pen)
-    @draw_channels(pen, timetable.bolts_fired(@played.last(), @elapsed))
+    @draw_channels(pen, @playhead.bolts_fired())
     @draw_unfired_bolts(pen)
     @draw_pockets(pen)
     pen.global_alpha = 1
@@ -143,16 +142,12 @@ fn Scene.draw_pockets(self, pen: Pen) {
 }
 
 fn Scene.draw_hot_cells(self, pen: Pen) {
-  latest = @played.last() else return
+  latest = @playhead.turn else return
   for cell, heat in @plume.heat {
     if heat == 0 { continue }
 
     // A new hot cell comes into view as its lightning fades.
-    opacity = if latest.blown.heat[cell] > 0 {
-      1.0
-    } else {
-      1.0 - timetable.afterglow(@played.last(), @elapsed)
-    }
+    opacity = if latest.blown.heat[cell] > 0 { 1.0 } else { 1.0 - @playhead.afterglow() }
 
     bolts.draw_hot_cell(pen, @layout.center_of(cell), @layout.pitch, heat, opacity)
   }
@@ -173,17 +168,17 @@ fn Scene.draw_channels(self, pen: Pen, bolts_fired: Size) {
 
 fn Scene.draw_unfired_bolts(self, pen: Pen) {
   if @forecast is some(ahead) { guides.draw_forecast(pen, @layout, ahead.turns) }
-  if @drag is not none or @is_gentle or @elapsed < timetable.end_time(@played.last()) { return }
+  if @drag is not none or @is_gentle or not @playhead.is_past_chain() { return }
   for bolt in @close_calls { bolts.draw_feelers(pen, @layout, bolt, @seconds) }
 }
 
 fn Scene.draw_chain(self, pen: Pen) {
-  turn = @played.last() else return
-  afterglow = timetable.afterglow(@played.last(), @elapsed)
+  turn = @playhead.turn else return
+  afterglow = @playhead.afterglow()
   if afterglow <= 0.0 { return }
   var strikes = List<bolts.Strike>()
-  for bolt, flash in turn.chain[..timetable.bolts_fired(@played.last(), @elapsed)] {
-    age = if @is_gentle { timetable.long_ago } else { @elapsed - timetable.strike_time(bolt) }
+  for bolt, flash in turn.chain[..@playhead.bolts_fired()] {
+    age = if @is_gentle { timetable.long_ago } else { @playhead.age_of(bolt) }
     strikes.push(bolts.Strike { flash, age })
   }
 
@@ -200,10 +195,9 @@ fn Scene.first_cell_of(self, cell: Int) -> Int {
 // How many cells to the right of its place a layer is drawn.
 fn Scene.slide_of(self, layer: Int) -> F64 {
   if @drag is some(held) and held.layer == layer { return held.slide_within(@forecast) }
-  turn = @played.last() else return 0.0
+  turn = @playhead.turn else return 0.0
   if turn.gust.layer != layer { return 0.0 }
-  -F64(turn.gust.wind.step) * (1.0 - @head_start)
-    * (1.0 - ease_out(@elapsed / timetable.slide_time))
+  -F64(turn.gust.wind.step) * (1.0 - @head_start) * (1.0 - @playhead.slid())
 }
 
 // Draws something that rides the wind. As it slides off one end, it fades in at the other.
