@@ -1,8 +1,10 @@
 // The canvas, and the loop that paints it.
 import browser
+import ./picture/board { Scenery }
 import ./picture/cells { signed }
 import ./picture/paint { Pen }
-import ./picture/scene { Scene, Scenery }
+import ./picture/scene { Scene }
+import ./picture/step_scene { StepScene }
 import ./playback
 import ./pointer
 import ./rules/grid { column_of, columns, layer_of }
@@ -39,14 +41,19 @@ fn keep_painted(canvas: HTMLCanvasElement) {
 
 fn paint_frame(pen: Pen, scenery: Scenery) {
   is_gentle = Window.matches_media("(prefers-reduced-motion: reduce)")
+  seconds = if is_gentle { 0.0 } else { window.performance.now() / 1000.0 }
+  if watching.replay is some(replay) {
+    step = StepScene { layout: viewport.layout, replay, plume: shown.plume, seconds }
+    return step.draw(pen, scenery)
+  }
+
   frame = Scene {
     layout: viewport.layout,
-    played: session.game.turns[..playback.turns_begun],
-    replay: watching.replay,
+    turns: playback.turns_begun,
     plume: shown.plume,
     playhead: playback.playhead,
     head_start: playback.head_start,
-    seconds: if is_gentle { 0.0 } else { window.performance.now() / 1000.0 },
+    seconds,
     is_gentle,
     drag: pointer.drag,
     forecast: pointer.forecast,

@@ -128,14 +128,7 @@ pub fn draw_feelers(pen: Pen, layout: Layout, bolt: Bolt, seconds: F64) {
 }
 
 // A hot cell has a dot for each gust that it will still be hot for.
-pub fn draw_hot_cell(
-  pen: Pen,
-  center: Point,
-  pitch: F64,
-  heat: Int,
-  opacity: F64,
-  has_dots: Bool = true,
-) {
+pub fn draw_hot_cell(pen: Pen, center: Point, pitch: F64, heat: Int, opacity: F64, has_dots: Bool) {
   gusts_left = min(heat, 2)
   outline_hexagon(pen, center, 0.93 * pitch)
   fill(pen, plasma.at(opacity * (0.05 + 0.07 * F64(gusts_left))))
