@@ -3,10 +3,11 @@ import ./hints { Hint }
 import ./picture/cells { signed }
 import ./playback
 import ./pointer
-import ./rules/game { Game, is_stranded }
+import ./rules/game { Game }
 import ./rules/lightning { Bolt, supply }
 import ./rules/plume { Plume }
 import ./rules/replay { Replay }
+import ./rules/stranded { is_stranded }
 import ./session
 import ./visit
 import ./watching

@@ -1,7 +1,8 @@
 import random
 import ./chart { read_plume }
-import ./game { is_stranded, play }
+import ./game { play }
 import ./plume { Wind }
+import ./stranded { is_stranded }
 
 // Every score that a game can reach within some more gusts, found by trying them all.
 fn all_scores(so_far: Game, gusts_left: Int) -> List<Score> {

@@ -1,5 +1,5 @@
 // Why stranded pockets never meet: no bolt can join them, and a gust leaves them stranded.
-part of game
+part of stranded
 
 // A step crosses at most one layer, and at most one cell's width.
 proof fn steps_are_short(cell_count: Size, path: [Size], from: Size, to: Size) {
