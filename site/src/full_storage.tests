@@ -1,6 +1,6 @@
 import test_tabs { BrowserTab, becomes_true, css, role }
 import ./helpers {
-  blow, choose, figures, medals_listed, open_game, saved_data, says_unsaved, title,
+  blow, choose, choose_wild, figures, medals_listed, open_game, saved_data, says_unsaved, title,
 }
 
 with test_tabs
@@ -105,8 +105,7 @@ test "a wild game whose latest gusts are unsaved isn't dropped as the oldest" {
   blow(tab, "1L 1L 1L 1L 1L", patience: 0s)
   choose(tab, 7)
   tab.click("Restart")
-  tab.click("Volcanoes")
-  tab.click("Wild plume")
+  choose_wild(tab)
   expect gusts_once_forged(tab) == "0"
   blow(tab, "1L", patience: 0s)
   for _ in 0..2 { tab.back() }

@@ -7,6 +7,8 @@ import ./rules/chart { read_gusts }
 const width = 900
 const height = 640
 
+pub const canvas = css("canvas")
+
 // Every frame has to be painted, so the tests run at a low frame rate.
 pub fn open_game(address: Str = "/") -> BrowserTab {
   tab = open_blank_tab()
@@ -41,6 +43,11 @@ pub fn choose(tab: BrowserTab, volcano: Int) {
   tab.click(css(".volcano:nth-child({volcano})"))
 }
 
+pub fn choose_wild(tab: BrowserTab) {
+  tab.click("Volcanoes")
+  tab.click("Wild plume")
+}
+
 pub fn medals_listed(tab: BrowserTab) -> Int {
   tab.click("Volcanoes")
   count = tab.count(css(".volcano .earned"))
@@ -49,7 +56,7 @@ pub fn medals_listed(tab: BrowserTab) -> Int {
 }
 
 // What a screen reader is told of the picture.
-pub fn description(tab: BrowserTab) -> Text { tab.name_of(css("canvas")) }
+pub fn description(tab: BrowserTab) -> Text { tab.name_of(canvas) }
 
 // Clicks the arrows for gusts such as "1R 2L", and waits for the lightning to end.
 pub fn blow(tab: BrowserTab, gusts: Str, patience: Duration = 2s) {
@@ -57,12 +64,51 @@ pub fn blow(tab: BrowserTab, gusts: Str, patience: Duration = 2s) {
   wait(patience)
 }
 
+// Presses keys such as "left left down".
+pub fn press_keys(tab: BrowserTab, keys: Str) {
+  for key in keys.words() { tab.press(key) }
+}
+
 pub fn layout_of(tab: BrowserTab) -> Layout { Layout(width, height, tab.count(css(".arrow")) / 2) }
+
+// Layers and places are counted from 1, and a place can be between cells or beyond the plume.
+pub fn spot(tab: BrowserTab, layer: Int, place: F64) -> (F64, F64) {
+  layout = layout_of(tab)
+  first = layout.center_of(9 * (layer - 1))
+  (first.x + (place - 1.0) * layout.pitch, first.y)
+}
+
+pub fn move_to(tab: BrowserTab, layer: Int, place: F64) {
+  (x, y) = spot(tab, layer, place)
+  tab.point_at(canvas, x, y)
+}
+
+pub fn move_to_cell(tab: BrowserTab, cell: Int) { move_to(tab, cell / 9 + 1, F64(cell % 9 + 1)) }
+
+// Presses a place in a layer, and moves this many cells to the right without letting go. It uses
+// the mouse, unless it's given a finger's number. No time passes, so the drag is still a swipe.
+pub fn swipe(tab: BrowserTab, layer: Int, cells: F64, from: F64 = 5.0, finger: Int? = none) {
+  ((start, y), (end, _)) = (spot(tab, layer, from), spot(tab, layer, from + cells))
+  if finger is some(number) {
+    tab.finger_down(canvas, start, y, finger: number)
+    tab.finger_move(canvas, end, y, finger: number)
+  } else {
+    tab.point_at(canvas, start, y)
+    tab.pointer_down()
+    tab.point_at(canvas, end, y)
+  }
+}
+
+// Swipes, and then waits until the drag is held.
+pub fn hold(tab: BrowserTab, layer: Int, cells: F64, from: F64 = 5.0, finger: Int? = none) {
+  swipe(tab, layer, cells, from, finger)
+  wait(310ms)
+}
 
 // The color at an offset from a cell's middle, which is given in cell widths.
 pub fn color_in(tab: BrowserTab, layout: Layout, cell: Int, offset: Point) -> TestColor {
   spot = layout.center_of(cell) + offset * layout.pitch
-  tab.color_at(css("canvas"), spot.x, spot.y)
+  tab.color_at(canvas, spot.x, spot.y)
 }
 
 // Reads the plume back from the canvas's pixels, with a line for each layer.
@@ -101,11 +147,6 @@ fn symbol_for(color: TestColor) -> Text {
   if color.r > 240 and color.g > 180 and color.b < 160 { return "+" }
   if color.b > 240 and color.g > 180 and color.r < 160 { return "-" }
   if color.g > 50 { "#" } else { "." }
-}
-
-// Presses keys such as "left left down".
-pub fn press_keys(tab: BrowserTab, keys: Str) {
-  for key in keys.words() { tab.press(key) }
 }
 
 // All that the browser has saved.

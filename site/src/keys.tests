@@ -1,5 +1,7 @@
 import test_tabs { css, wait }
-import ./helpers { blow, caption, choose, figures, layout_of, open_game, press_keys, title }
+import ./helpers {
+  blow, caption, choose, figures, move_to_cell, open_game, press_keys, swipe, title,
+}
 import ./rules/campaign { levels }
 import ./rules/chart { read_gusts }
 import ./rules/game { play }
@@ -8,11 +10,11 @@ with test_tabs
 
 test "two volcanoes can be cleared by keys alone" {
   tab = open_game()
-  for key in ["down", "up", "right"] { tab.press(key) }
+  press_keys(tab, "down up right")
   wait(2s)
   tab.press("enter")
   expect title(tab) == "2. Etna"
-  for key in ["down", "right", "z", "left", "left"] { tab.press(key) }
+  press_keys(tab, "down right z left left")
   wait(2s)
   expect tab.texts(css(".result h2")) == ["Cleared in 2 gusts, ending with 1 bolt"]
   tab.press("left")
@@ -26,8 +28,7 @@ test "the first arrow key only marks a layer, and keys do nothing behind the rul
   tab.press("left")
   expect tab.count(css(".chosen")) == 2
   tab.click("Rules")
-  tab.press("left")
-  tab.press("escape")
+  press_keys(tab, "left escape")
   expect figures(tab)[0] == "0 par 1"
   tab.press("left")
   expect figures(tab)[0] == "1 par 1"
@@ -36,11 +37,8 @@ test "the first arrow key only marks a layer, and keys do nothing behind the rul
 test "Escape or Undo ends a drag without a gust" {
   tab = open_game()
   tab.click("Blow layer 4 left")
-  center = layout_of(tab).center_of(2)
   for (key, gusts) in [("escape", "1 par 1"), ("z", "0 par 1")] {
-    tab.point_at(css("canvas"), center.x, center.y)
-    tab.pointer_down()
-    tab.point_at(css("canvas"), center.x + 90.0, center.y)
+    swipe(tab, 1, 1.2, from: 3.0)
     tab.press(key)
     tab.pointer_up()
     expect figures(tab)[0] == gusts
@@ -49,7 +47,7 @@ test "Escape or Undo ends a drag without a gust" {
 
 test "a key that's held down blows once" {
   tab = open_game()
-  for _ in 0..2 { tab.press("down") }
+  press_keys(tab, "down down")
   tab.key_down("left")
   for _ in 0..2 { tab.key_repeat("left") }
   tab.key_up("left")
@@ -79,8 +77,7 @@ test "the keys measure just what the pointer does, pocket by pocket, and then go
   var pointed = List<Text>()
   for cell, charge in plume.charges {
     if charge == 0 { continue }
-    center = layout_of(tab).center_of(cell)
-    tab.point_at(css("canvas"), center.x, center.y)
+    move_to_cell(tab, cell)
     pointed.push(caption(tab))
   }
 

@@ -54,8 +54,7 @@ test "a link's replay opens on its start after a reload or Back, and closes for 
   expect figures(tab)[0] == "1 par 2"
   for (volcano, gusts) in [(7, "1 par 2"), (8, "0 par 3")] {
     tab.back()
-    tab.click("Volcanoes")
-    tab.click(css(".volcano:nth-child({volcano})"))
+    choose(tab, volcano)
     expect tab.address() == "/?volcano={volcano}" and figures(tab)[0] == gusts
     expect tab.is_visible("Replay")
   }
@@ -102,8 +101,7 @@ test "a link that can't be played is refused whole, for the viewer's own game" {
 test "a link that names no plume isn't played on another" {
   tab = open_game(each("/?replay=1R", "/?volcano=17&replay=1R"))
   expect says_refused(tab) and title(tab) == "1. Stromboli" and figures(tab)[0] == "0 par 1"
-  tab.click("Volcanoes")
-  tab.click(css(".volcano:last-child"))
+  choose(tab, 16)
   expect not says_refused(tab)
 }
 

@@ -1,7 +1,7 @@
 import test_tabs { BrowserTab, css, wait }
 import ./helpers {
-  blow, caption, color_in, description, drawn_heat, drawn_lightning, drawn_plume, figures,
-  layout_of, open_game, press_keys, saved_data,
+  blow, caption, color_in, description, drawn_heat, drawn_lightning, drawn_plume, figures, hold,
+  layout_of, move_to, open_game, press_keys, saved_data, swipe,
 }
 import ./picture/geometry { Point }
 import ./rules/campaign { levels }
@@ -10,34 +10,8 @@ import ./rules/plume { Gust, Plume, Wind }
 
 with test_tabs
 
-const canvas = css("canvas")
 const etna = "/?volcano=2"
 const no_flash = "Let go to blow this layer. Nothing will flash yet."
-
-// Layers and places are counted from 1, and a place can be between cells or beyond the plume.
-fn spot(tab: BrowserTab, layer: Int, place: F64) -> (F64, F64) {
-  layout = layout_of(tab)
-  first = layout.center_of(9 * (layer - 1))
-  (first.x + (place - 1.0) * layout.pitch, first.y)
-}
-
-fn move_to(tab: BrowserTab, layer: Int, place: F64) {
-  (x, y) = spot(tab, layer, place)
-  tab.point_at(canvas, x, y)
-}
-
-fn hold(tab: BrowserTab, layer: Int, cells: F64, from: F64 = 5.0) {
-  move_to(tab, layer, from)
-  tab.pointer_down()
-  move_to(tab, layer, from + cells)
-  wait(310ms)
-}
-
-fn swipe_finger(tab: BrowserTab, layer: Int, cells: F64) {
-  ((x, y), (end, _)) = (spot(tab, layer, 3.0), spot(tab, layer, 3.0 + cells))
-  tab.finger_down(canvas, x, y)
-  tab.finger_move(canvas, end, y)
-}
 
 // The place of Etna's +2, as a screen reader is told it.
 fn place_of_pocket(tab: BrowserTab) -> Int {
@@ -109,8 +83,7 @@ test "Undo, a replay or an interrupted touch cancels all of a long drag" {
     expect figures(tab)[0] == "1 par 2"
   }
 
-  swipe_finger(tab, 1, 3.0)
-  wait(310ms)
+  hold(tab, 1, 3.0, from: 3.0, finger: 1)
   expect caption(tab).starts_with("3 gusts.")
   tab.cancel_touch()
   expect figures(tab)[0] == "1 par 2" and place_of_pocket(tab) == 5
@@ -118,7 +91,7 @@ test "Undo, a replay or an interrupted touch cancels all of a long drag" {
 
 test "a quick swipe with a finger is one gust" {
   tab = open_game(etna)
-  swipe_finger(tab, 1, 3.0)
+  swipe(tab, 1, 3.0, from: 3.0, finger: 1)
   wait(100ms)
   tab.finger_up()
   expect figures(tab)[0] == "1 par 2" and place_of_pocket(tab) == 5
@@ -130,8 +103,7 @@ test "each drag is a swipe for its own first 0.3 seconds, even if the pointer is
   tab.pointer_down()
   wait(200ms)
   tab.pointer_up()
-  tab.pointer_down()
-  move_to(tab, 1, 4.0)
+  swipe(tab, 1, 3.0, from: 1.0)
   wait(290ms)
   expect caption(tab) == no_flash
   wait(20ms)
@@ -140,8 +112,7 @@ test "each drag is a swipe for its own first 0.3 seconds, even if the pointer is
 
 test "a finger clears Pinatubo with one drag" {
   tab = open_game("/?volcano=13")
-  swipe_finger(tab, 3, 4.0)
-  wait(310ms)
+  hold(tab, 3, 4.0, from: 3.0, finger: 1)
   expect caption(tab) == "4 gusts. Let go to set off 8 bolts, and clear the plume!"
   tab.finger_up()
   expect_full_win(tab, "Cleared in 4 gusts, ending with 8 bolts")

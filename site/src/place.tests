@@ -1,12 +1,14 @@
 import test_tabs { css, wait }
-import ./helpers { SlowStopwatch, caption, drawn_plume, figures, medals_listed, open_game, title }
+import ./helpers {
+  SlowStopwatch, caption, choose_wild, drawn_plume, figures, medals_listed, open_game, press_keys,
+  title,
+}
 import ./pacing { Stopwatch }
 
 test "a wild plume is the same after a reload, and can be cleared at par" with test_tabs {
   set_time_limit(120s)
   tab = open_game()
-  tab.click("Volcanoes")
-  tab.click("Wild plume")
+  choose_wild(tab)
   expect title(tab).starts_with("Wild plume ")
   expect tab.address() == title(tab).replace("Wild plume ", "/?wild=")
   first_sight = drawn_plume(tab)
@@ -39,7 +41,7 @@ test "a wild plume takes no gusts until it's ready"
     with test_tabs, Stopwatch = SlowStopwatch { per_step: 1.2 } {
   set_time_limit(120s)
   tab = open_game("/?wild=0")
-  for key in ["down", "left", "h", "z"] { tab.press(key) }
+  press_keys(tab, "down left h z")
   expect caption(tab) == "The mountain stirs…" and tab.is_disabled("Hint")
   wait(6s)
   expect caption(tab).starts_with("Nobody has charted this plume.")

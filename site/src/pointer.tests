@@ -1,27 +1,15 @@
-import test_tabs { BrowserTab, css, wait }
+import test_tabs { wait }
 import ./helpers {
-  blow, caption, color_in, drawn_lightning, drawn_plume, figures, layout_of, open_game,
+  blow, canvas, caption, choose, color_in, drawn_lightning, drawn_plume, figures, layout_of,
+  move_to, move_to_cell, open_game, spot, swipe,
 }
 
 with test_tabs
 
-const canvas = css("canvas")
-
-fn hover_cell(tab: BrowserTab, cell: Int) {
-  center = layout_of(tab).center_of(cell)
-  tab.point_at(canvas, center.x, center.y)
-}
-
-fn hold_drag(tab: BrowserTab, from: Int, to: Int) {
-  hover_cell(tab, from)
-  tab.pointer_down()
-  hover_cell(tab, to)
-  wait(200ms)
-}
-
-test "a held drag forecasts the bolt that letting go then fires" {
+test "a swipe or a held drag forecasts the bolt that letting go then fires" {
   tab = open_game()
-  hold_drag(tab, 2, 3)
+  swipe(tab, 1, 1.0, from: 3.0)
+  wait(each(200ms, 310ms))
   expect caption(tab) == "Let go to set off 1 bolt, and clear the plume!"
   expect drawn_lightning(tab).filter(cell => cell != 3 and cell != 25) == [4, 13, 23, 24]
   expect figures(tab)[0] == "0 par 1"
@@ -33,12 +21,13 @@ test "a held drag forecasts the bolt that letting go then fires" {
 test "a forecast starts from the plume as it is now, and promises no more than will happen" {
   set_time_limit(120s)
   tab = open_game("/?volcano=4")
-  for (from, to, forecast) in [
-    (2, 3, "Let go to set off 1 bolt."),
-    (20, 19, "Let go to blow this layer. Nothing will flash yet."),
-    (2, 3, "Let go to set off 1 bolt, and clear the plume!"),
+  for (layer, cells, forecast) in [
+    (1, 1.0, "Let go to set off 1 bolt."),
+    (3, -1.0, "Let go to blow this layer. Nothing will flash yet."),
+    (1, 1.0, "Let go to set off 1 bolt, and clear the plume!"),
   ] {
-    hold_drag(tab, from, to)
+    swipe(tab, layer, cells, from: 3.0)
+    wait(200ms)
     expect caption(tab) == forecast
     tab.pointer_up()
   }
@@ -49,7 +38,8 @@ test "a forecast starts from the plume as it is now, and promises no more than w
 
 test "a quick drag is one gust, however long it is" {
   tab = open_game()
-  hold_drag(tab, 34, 28)
+  swipe(tab, 4, -6.0, from: 8.0)
+  wait(200ms)
   tab.pointer_up()
   expect drawn_plume(tab)[3] == ".###..##."
   expect figures(tab)[0] == "1 par 1"
@@ -57,17 +47,18 @@ test "a quick drag is one gust, however long it is" {
 
 test "a drag that's brought back costs nothing" {
   tab = open_game()
-  hold_drag(tab, 2, 3)
-  hover_cell(tab, 2)
+  swipe(tab, 1, 1.0, from: 3.0)
+  wait(200ms)
+  move_to(tab, 1, 3.0)
   tab.pointer_up()
   expect figures(tab)[0] == "0 par 1"
 }
 
 test "a drag doesn't carry over to another volcano" {
   tab = open_game()
-  tab.click("Volcanoes")
-  tab.click(css(".volcano:last-child"))
-  hold_drag(tab, 2, 3)
+  choose(tab, 16)
+  swipe(tab, 1, 1.0, from: 3.0)
+  wait(200ms)
   tab.back()
   tab.pointer_up()
   expect figures(tab) == ["0 par 1", "±3", "0 goal 1"]
@@ -75,31 +66,30 @@ test "a drag doesn't carry over to another volcano" {
 
 test "a swipe blows a layer, and a tap only measures" {
   tab = open_game()
-  (from, to) = (layout_of(tab).center_of(2), layout_of(tab).center_of(3))
-  tab.finger_down(canvas, from.x, from.y)
+  (x, y) = spot(tab, 1, 3.0)
+  tab.finger_down(canvas, x, y)
   tab.finger_up()
   expect caption(tab) == "+3 and −3 supply 6, but the easiest path between them costs 7."
-  tab.finger_down(canvas, from.x, from.y)
-  tab.finger_move(canvas, to.x, to.y)
+  swipe(tab, 1, 1.0, from: 3.0, finger: 1)
   tab.finger_up()
   expect figures(tab)[0] == "1 par 1"
 }
 
 test "pointing at a pocket measures its path, in red where the supply runs out" {
   tab = open_game("/?volcano=2")
-  hover_cell(tab, 22)
+  move_to_cell(tab, 22)
   wait(200ms)
   expect caption(tab) == "+2 and −2 supply 4, but the easiest path between them costs 5."
   expect color_in(tab, layout_of(tab), 12, Point { x: 0.11 }).g == 239
   expect color_in(tab, layout_of(tab), 22, Point { x: 0.11, y: 0.45 }).g == 122
-  hover_cell(tab, 23)
+  move_to_cell(tab, 23)
   expect caption(tab).starts_with("A cell of thin ash")
 }
 
 test "a pocket is measured from where it has been blown to" {
   tab = open_game("/?volcano=2")
   blow(tab, "3R", patience: 1s)
-  hover_cell(tab, 23)
+  move_to_cell(tab, 23)
   expect caption(tab) == "+2 and −2 supply 4, but the easiest path between them costs 6."
 }
 
@@ -113,11 +103,9 @@ test "the player is told once the last pockets are stranded" {
 
 test "a second finger doesn't disturb a drag" {
   tab = open_game()
-  layout = layout_of(tab)
-  (from, to, stray) = (layout.center_of(2), layout.center_of(3), layout.center_of(30))
-  tab.finger_down(canvas, from.x, from.y)
-  tab.finger_move(canvas, to.x, to.y)
-  tab.finger_down(canvas, stray.x, stray.y, finger: 2)
+  swipe(tab, 1, 1.0, from: 3.0, finger: 1)
+  (x, y) = spot(tab, 4, 4.0)
+  tab.finger_down(canvas, x, y, finger: 2)
   tab.finger_up(finger: 2)
   expect figures(tab)[0] == "0 par 1"
   tab.finger_up()
@@ -127,13 +115,10 @@ test "a second finger doesn't disturb a drag" {
 
 test "a drag that's interrupted is dropped, and the next finger can drag" {
   tab = open_game()
-  (from, to) = (layout_of(tab).center_of(2), layout_of(tab).center_of(3))
-  tab.finger_down(canvas, from.x, from.y)
-  tab.finger_move(canvas, to.x, to.y)
+  swipe(tab, 1, 1.0, from: 3.0, finger: 1)
   tab.cancel_touch()
   expect figures(tab)[0] == "0 par 1" and caption(tab).starts_with("Drag a layer")
-  tab.finger_down(canvas, from.x, from.y, finger: 2)
-  tab.finger_move(canvas, to.x, to.y, finger: 2)
+  swipe(tab, 1, 1.0, from: 3.0, finger: 2)
   tab.finger_up(finger: 2)
   expect figures(tab)[0] == "1 par 1"
 }

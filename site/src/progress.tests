@@ -43,8 +43,7 @@ test "a win is saved even if the player leaves during the lightning" {
 test "choosing another volcano during a chain starts it cleanly" {
   tab = open_game("/?volcano=3")
   blow(tab, "1R 1R", patience: 400ms)
-  tab.click("Volcanoes")
-  tab.click(css(".volcano:last-child"))
+  choose(tab, 16)
   wait(2s)
   expect title(tab) == "16. Hunga Tonga"
   expect figures(tab)[..2] == ["0 par 3", "±16"]
@@ -107,7 +106,7 @@ test "a win that couldn't be saved is reported, and is saved with the next one" 
   tab = open_game()
   tab.set_storage_full(true)
   blow(tab, "1R")
-  expect tab.has_text(css("body"), "couldn't be saved")
+  expect says_unsaved(tab)
   tab.set_storage_full(false)
   tab.click("Next volcano")
   blow(tab, "2L 2L", patience: 0s)

@@ -1,7 +1,7 @@
 import test_tabs { BrowserTab, css, wait }
 import ./helpers {
   SlowStopwatch, blow, caption, choose, description, drawn_heat, drawn_lightning, drawn_plume,
-  figures, medals_listed, open_game, saved_data, says_unsaved, title,
+  figures, medals_listed, open_game, press_keys, saved_data, says_unsaved, title,
 }
 import ./pacing { Stopwatch }
 
@@ -94,7 +94,7 @@ test "of two tabs at one place, the later change is kept, and neither disturbs t
   expect figures(second)[0] == "0 par 2"
 
   // These change nothing, so they don't count as later.
-  for key in ["z", "r"] { second.press(key) }
+  press_keys(second, "z r")
   expect figures(open_game(redoubt))[..2] == ["1 par 2", "±10"]
   blow(second, "1L", patience: 1s)
   expect figures(first)[1] == "±10"
@@ -184,7 +184,7 @@ test "a wild plume's game waits for the forge, whatever is pressed meanwhile"
   wait(6s)
   blow(tab, "1R", patience: 0s)
   tab.reload()
-  for key in ["down", "left", "r", "z"] { tab.press(key) }
+  press_keys(tab, "down left r z")
   expect caption(tab) == "The mountain stirs…"
   wait(6s)
   expect figures(tab)[0] == "1 par 3"

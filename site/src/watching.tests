@@ -1,7 +1,7 @@
 import test_tabs { BrowserTab, css, wait }
 import ./helpers {
-  SlowStopwatch, blow, caption, color_in, description, drawn_heat, drawn_plume, figures, layout_of,
-  open_game, press_keys, saved_data, title,
+  SlowStopwatch, blow, caption, choose, color_in, description, drawn_heat, drawn_plume, figures,
+  layout_of, open_game, press_keys, saved_data, swipe, title,
 }
 import ./pacing { Stopwatch }
 import ./picture/geometry { Point }
@@ -99,15 +99,6 @@ test "Replay waits for a gust, and one that cuts the lightning short returns to 
   expect figures(tab) == ["1 par 2", "±7", "3 goal 8"] and tab.count(css(".surging")) == 0
 }
 
-fn drag_layer(tab: BrowserTab, meanwhile: fn()) {
-  (from, to) = (layout_of(tab).center_of(1), layout_of(tab).center_of(2))
-  tab.point_at(css("canvas"), from.x, from.y)
-  tab.pointer_down()
-  tab.point_at(css("canvas"), to.x, to.y)
-  meanwhile()
-  tab.pointer_up()
-}
-
 test "nothing that plays the game works in a replay" {
   set_time_limit(120s)
   tab = open_game("/?volcano=13")
@@ -116,7 +107,8 @@ test "nothing that plays the game works in a replay" {
   tab.click("Replay")
   step = (caption(tab), figures(tab), description(tab))
   press_keys(tab, "z r h m v")
-  drag_layer(tab, () => {})
+  swipe(tab, 1, 1.0, from: 2.0)
+  tab.pointer_up()
   expect tab.count(css(".arrow:enabled")) == 0
   expect (caption(tab), figures(tab), description(tab)) == step
   press_keys(tab, "up left right down escape")
@@ -127,7 +119,9 @@ test "a replay drops a hint or a drag that was under way" {
   tab = open_game("/?volcano=2")
   blow(tab, "2L", patience: 0s)
   tab.click("Hint")
-  drag_layer(tab, () => press_keys(tab, "v escape"))
+  swipe(tab, 1, 1.0, from: 2.0)
+  press_keys(tab, "v escape")
+  tab.pointer_up()
   expect figures(tab)[0] == "1 par 2" and tab.count(css(".hinted")) == 0
 }
 
@@ -140,8 +134,7 @@ test "a reload, or a volcano from the list, closes a replay" {
   expect tab.is_enabled("Replay") and figures(tab)[0] == "1 par 2"
   for (volcano, name) in [(2, "2. Etna"), (1, "1. Stromboli")] {
     tab.press("v")
-    tab.click("Volcanoes")
-    tab.click(css(".volcano:nth-child({volcano})"))
+    choose(tab, volcano)
     expect title(tab) == name and tab.is_visible("Replay")
   }
 }
