@@ -1,3 +1,4 @@
+// The help that a player gets: hints, and the warning of stranded pockets.
 import test_tabs { css, wait }
 import ./helpers { SlowStopwatch, blow, caption, open_game }
 import ./pacing { Stopwatch }
@@ -77,4 +78,12 @@ test "a slow hint is dropped once its plume has gone"
   wait(2s)
   expect caption(tab).starts_with("A cell of thin ash")
   expect tab.count(css(".hinted")) == 0
+}
+
+test "the player is told once the last pockets are stranded" {
+  tab = open_game("/?volcano=4")
+  blow(tab, "1R 3L", patience: 1s)
+  expect caption(tab).starts_with("A channel stays put")
+  blow(tab, "3L", patience: 1s)
+  expect caption(tab).starts_with("The channels have gone cold")
 }

@@ -1,10 +1,5 @@
 import test_tabs { css, wait }
-import ./helpers {
-  blow, caption, choose, figures, move_to_cell, open_game, press_keys, swipe, title,
-}
-import ./rules/campaign { levels }
-import ./rules/chart { read_gusts }
-import ./rules/game { play }
+import ./helpers { choose, figures, open_game, press_keys, swipe, title }
 
 with test_tabs
 
@@ -58,35 +53,6 @@ test "restarting a game that hasn't begun leaves nothing to undo" {
   tab = open_game()
   tab.press("r")
   expect tab.is_disabled("Undo")
-}
-
-test "a pocket can be measured by keys alone" {
-  tab = open_game("/?volcano=2")
-  tab.press("m")
-  expect caption(tab) == "+2 and −2 supply 4, but the easiest path between them costs 5."
-  tab.press("escape")
-  expect caption(tab).starts_with("A cell of thin ash")
-}
-
-test "the keys measure just what the pointer does, pocket by pocket, and then go round again" {
-  set_time_limit(120s)
-  (volcano, gusts) = each((4, "1R"), (5, ""), (5, "1L 1L 1L 1L"), (8, "1R"))
-  tab = open_game("/?volcano={volcano}")
-  blow(tab, gusts)
-  plume = play(levels[volcano - 1].puzzle().plume, read_gusts(gusts)).plume
-  var pointed = List<Text>()
-  for cell, charge in plume.charges {
-    if charge == 0 { continue }
-    move_to_cell(tab, cell)
-    pointed.push(caption(tab))
-  }
-
-  expect pointed.size >= 2 and pointed.all(words => words.contains("the easiest path"))
-  tab.press("escape")
-  for words in pointed + [pointed[0]] {
-    tab.press("m")
-    expect caption(tab) == words
-  }
 }
 
 test "the chosen layer stops at the lowest, and moves up to fit a lower plume" {

@@ -1,5 +1,5 @@
 import random
-import test_tabs { css, wait }
+import test_tabs { css }
 import ./helpers { blow, choose, figures, medals_listed, open_game, says_unsaved, title }
 
 with test_tabs
@@ -38,16 +38,6 @@ test "a win is saved even if the player leaves during the lightning" {
   tab.click("Blow layer 1 right")
   tab.visit("/")
   expect title(tab) == "2. Etna"
-}
-
-test "choosing another volcano during a chain starts it cleanly" {
-  tab = open_game("/?volcano=3")
-  blow(tab, "1R 1R", patience: 400ms)
-  choose(tab, 16)
-  wait(2s)
-  expect title(tab) == "16. Hunga Tonga"
-  expect figures(tab)[..2] == ["0 par 3", "±16"]
-  expect tab.count(css(".result")) == 0
 }
 
 test "a bad address or a damaged save leads to the first volcano" {

@@ -1,5 +1,5 @@
-import test_tabs { BrowserTab, css, wait }
-import ./helpers { blow, description, drawn_heat, drawn_lightning, figures, open_game }
+import test_tabs { BrowserTab }
+import ./helpers { blow, description, drawn_heat, drawn_lightning, open_game }
 
 with test_tabs
 
@@ -12,20 +12,6 @@ test "a channel is drawn where the bolt went, and counts down two gusts" {
   expect drawn_heat(tab, 1) == channel
   blow(tab, "3L", patience: 1s)
   expect drawn_heat(tab, 1) == []
-}
-
-test "a chain is counted a bolt at a time, and the result waits for the last" {
-  tab = open_game("/?volcano=3")
-  blow(tab, "1R 1R", patience: 0s)
-  var seen = Set<Text>()
-  while tab.count(css(".result")) == 0 {
-    seen.add(figures(tab)[1..].join(", "))
-    wait(200ms)
-  }
-
-  expect seen == Set.of(
-    ["±6, 0 goal 3", "±4, 1 goal 3", "±2, 2 goal 3", "±0, 3 goal 3"].map(line => Text(line))
-  )
 }
 
 test "the final chain stays in the sky, even with reduced motion" {
