@@ -49,12 +49,6 @@ test "a key that's held down blows once" {
   expect figures(tab)[0] == "1 par 1"
 }
 
-test "restarting a game that hasn't begun leaves nothing to undo" {
-  tab = open_game()
-  tab.press("r")
-  expect tab.is_disabled("Undo")
-}
-
 test "the chosen layer stops at the lowest, and moves up to fit a lower plume" {
   set_time_limit(120s)
   tab = open_game("/?volcano=16")

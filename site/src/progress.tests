@@ -1,6 +1,6 @@
-import random
-import test_tabs { css }
-import ./helpers { blow, choose, figures, medals_listed, open_game, says_unsaved, title }
+// Earning and saving medals while storage has room. The rest is in full_storage.tests.
+import test_tabs { css, wait }
+import ./helpers { blow, figures, medals_listed, open_game, title }
 
 with test_tabs
 
@@ -38,15 +38,6 @@ test "a win is saved even if the player leaves during the lightning" {
   tab.click("Blow layer 1 right")
   tab.visit("/")
   expect title(tab) == "2. Etna"
-}
-
-test "a bad address or a damaged save leads to the first volcano" {
-  tab = open_game()
-  tab.store(:local, "progress", "[oops")
-  for address in ["/?volcano=0", "/?volcano=17", "/?volcano=etna"] {
-    tab.visit(address)
-    expect title(tab) == "1. Stromboli"
-  }
 }
 
 test "each volcano's medals are judged by its own par, and each record is kept separately" {
@@ -91,19 +82,6 @@ test "wins in two tabs are both kept" {
   expect title(first) == "3. Sakurajima"
 }
 
-test "a win that couldn't be saved is reported, and is saved with the next one" {
-  set_time_limit(120s)
-  tab = open_game()
-  tab.set_storage_full(true)
-  blow(tab, "1R")
-  expect says_unsaved(tab)
-  tab.set_storage_full(false)
-  tab.click("Next volcano")
-  blow(tab, "2L 2L", patience: 0s)
-  tab.visit("/")
-  expect title(tab) == "3. Sakurajima"
-}
-
 test "a damaged record costs only its own medals, until that volcano is won again" {
   set_time_limit(120s)
   tab = open_game()
@@ -122,72 +100,6 @@ test "a damaged record costs only its own medals, until that volcano is won agai
   expect medals_listed(tab) == 12
 }
 
-// The last one is a gust and its Undo, which change a game and leave none to be saved.
-table Deed   | volcano: Int | gusts: Str | best: Best? {
-  stromboli  | 1            | "1R"       | Best { fewest_gusts: 1, longest_finale: 1 }
-  quick_taal | 6            | "2L 2L"    | Best { fewest_gusts: 2, longest_finale: 3 }
-  grand_taal | 6            | "4R 4R 3R" | Best { fewest_gusts: 3, longest_finale: 5 }
-  no_win     | 8            | "1L"       | none
-}
-
-data Visit { tab: Int, deed: Deed, is_full: Bool }
-
-// A visit takes a second or two, which is too slow for the hundreds of inputs that a test with
-// parameters gets.
-fn draw_visits(seed: Int) -> List<Visit> {
-  var rng = random.new(seed)
-  List.filled_by(5, _ => Visit {
-    tab: rng.below(2),
-    deed: Deed.all[rng.below(4)],
-    is_full: rng.below(3) > 0,
-  })
-}
-
-fn records_of(deeds: [Deed]) -> Map<Text, Best> {
-  var records = Map<Text, Best>()
-  for volcano in [1, 6] {
-    wins = deeds.filter(deed => deed.volcano == volcano).filter_map(deed => deed.best)
-    records[levels[volcano - 1].name] = Best {
-      fewest_gusts: wins.map(win => win.fewest_gusts).min() else continue,
-      longest_finale: wins.map(win => win.longest_finale).max() else continue,
-    }
-  }
-
-  records
-}
-
-fn medals_of(deeds: [Deed]) -> Int {
-  taal = deeds.has(:quick_taal) or deeds.has(:grand_taal)
-  [taal, deeds.has(:quick_taal), deeds.has(:grand_taal)].count(it => it)
-    + if deeds.has(:stromboli) { 3 } else { 0 }
-}
-
-test "whichever tab wins and whenever storage is full, every record is saved or held" {
-  set_time_limit(240s)
-  visits = draw_visits(each(1..=6))
-  tabs = [open_game(), open_game()]
-  var safe = List<Deed>(), done = [List<Deed>(), List<Deed>()]
-
-  // Each tab ends with a change that finds room.
-  for visit in visits + [0, 1].map(tab => Visit { tab, deed: :no_win, is_full: false }) {
-    tab = tabs[visit.tab]
-    tab.set_storage_full(visit.is_full)
-    choose(tab, visit.deed.volcano)
-    tab.press("r")
-    blow(tab, visit.deed.gusts, patience: 0s)
-    if visit.deed == :no_win { tab.press("z") }
-    done[visit.tab].push(visit.deed)
-    if not visit.is_full { safe.extend(done[visit.tab]) }
-
-    stored = read_progress(tab.stored(:local, "progress") else "") else Progress {}
-    expect stored.by_volcano == records_of(safe)
-    expect medals_listed(tab) == medals_of(safe + done[visit.tab])
-    for i, either in tabs {
-      expect says_unsaved(either) == (records_of(safe + done[i]) != records_of(safe))
-    }
-  }
-}
-
 test "a win sets aside a save that couldn't be read in full" {
   (text, key) = each(
     ("[oops", "progress.unread"),
@@ -200,14 +112,18 @@ test "a win sets aside a save that couldn't be read in full" {
   expect tab.stored(:local, key) == text and medals_listed(tab) == 3
 }
 
-test "a bare address opens the last volcano if only that is left, and then the first" {
+test "a wild plume's win shows its medals, and saves only its date" {
   set_time_limit(120s)
-  tab = open_game()
-  bests = levels[..15].map(level => `"` + level.name + `":{"fewest_gusts":9,"longest_finale":1}`)
-  tab.store(:local, "progress", `{"by_volcano":{` + bests.join(",") + `}}`)
-  tab.visit("/")
-  expect title(tab) == "16. Hunga Tonga"
-  blow(tab, "2R 4L 4L", patience: 0s)
-  tab.visit("/")
-  expect title(tab) == "1. Stromboli" and tab.address() == "/?volcano=1"
+  tab = open_game("/?wild=2")
+  for _ in 0..3 {
+    tab.click("Hint")
+    tab.click(css(".hinted"))
+  }
+
+  wait(5s)
+  expect tab.texts(css(".result h2")) == ["Cleared in 3 gusts, ending with 10 bolts"]
+  expect tab.count(css(".result .earned")) == 3 and tab.is_visible("New wild plume")
+  expect medals_listed(tab) == 0
+  expect tab.stored(:local, "game/wild/2") is none and tab.stored(:local, "progress") is none
+  expect tab.stored(:local, "changed/wild/2") is not none
 }

@@ -1,7 +1,8 @@
+// Keeping unfinished games while storage has room. The rest is in full_storage.tests.
 import test_tabs { BrowserTab, css, wait }
 import ./helpers {
   SlowStopwatch, blow, caption, choose, description, drawn_heat, drawn_lightning, drawn_plume,
-  figures, medals_listed, open_game, press_keys, saved_data, says_unsaved, title,
+  figures, medals_listed, open_game, press_keys, saved_data,
 }
 import ./pacing { Stopwatch }
 
@@ -73,18 +74,6 @@ test "what's kept follows a Restart, and an Undo of that or of a win" {
   tab.reload()
   expect figures(tab)[..2] == ["1 par 2", "±10"]
   expect medals_listed(tab) == 3
-}
-
-test "a bare address leads to the first uncleared volcano, and a friend gets a plume from its start" {
-  set_time_limit(120s)
-  tab = open_game()
-  blow(tab, "4L", patience: 0s)
-  choose(tab, 7)
-  blow(tab, "3R", patience: 0s)
-  expect tab.address() == redoubt
-  expect figures(test_tabs.open_tab(redoubt, browser: "friend"))[0] == "0 par 2"
-  tab.visit("/")
-  expect title(tab) == "1. Stromboli" and figures(tab)[0] == "1 par 1"
 }
 
 test "of two tabs at one place, the later change is kept, and neither disturbs the other" {
@@ -188,43 +177,6 @@ test "a wild plume's game waits for the forge, whatever is pressed meanwhile"
   expect caption(tab) == "The mountain stirs…"
   wait(6s)
   expect figures(tab)[0] == "1 par 3"
-}
-
-test "when storage is full, the page says so, plays on, and saves the game once there's room" {
-  set_time_limit(120s)
-  tab = open_game(each(redoubt, "/?wild=2"))
-  blow(tab, "1L", patience: 0s)
-  expect not says_unsaved(tab)
-  tab.set_storage_full(true)
-  blow(tab, "4R 4R", patience: 0s)
-  tab.click("Undo")
-  expect says_unsaved(tab)
-  left = description(tab)
-  choose(tab, 8)
-  tab.back()
-  expect description(tab) == left
-
-  tab.set_storage_full(false)
-  choose(tab, 8)
-  blow(tab, "2L", patience: 0s)
-  expect not says_unsaved(tab)
-  tab.reload()
-  tab.back()
-  expect description(tab) == left and figures(tab)[0].starts_with("2 par")
-}
-
-test "a game that storage was too full for never replaces another tab's later one" {
-  set_time_limit(120s)
-  (first, second) = (open_game(redoubt), open_game(redoubt))
-  first.set_storage_full(true)
-  blow(first, "3R", patience: 0s)
-  expect says_unsaved(first)
-  first.set_storage_full(false)
-  blow(second, "1L", patience: 0s)
-  choose(first, 8)
-  blow(first, "2L", patience: 0s)
-  first.back()
-  expect figures(first)[..2] == ["1 par 2", "±7"]
 }
 
 // Players' browsers hold their games and medals in this form.

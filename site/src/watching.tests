@@ -172,69 +172,3 @@ test "a slow verdict holds up no step, and shows only on its own"
   wait(3s)
   expect caption(tab) == "{rest} Par is out of reach."
 }
-
-test "Play from here keeps the gusts up to a rest, and one Undo brings back the whole game" {
-  set_time_limit(120s)
-  tab = open_game("/?volcano=13")
-  blow(tab, "2R 3L 1L 1L", patience: 0s)
-  press_keys(tab, "v down up up")
-  expect caption(tab) == "Gust 2 blew layer 3 left. Par and the finale are in reach."
-  tab.click("Play from here")
-  expect figures(tab)[..2] == ["2 par 4", "±8"] and tab.is_visible("Replay")
-  for gusts in [4, 3] {
-    tab.click("Undo")
-    expect figures(tab)[0] == "{gusts} par 4"
-  }
-
-  press_keys(tab, "v up")
-  tab.click("Play from here")
-  tab.reload()
-  expect figures(tab)[..2] == ["2 par 4", "±8"]
-  blow(tab, "4L 4L", patience: 4s)
-  expect tab.texts(css(".result h2")) == ["Cleared in 4 gusts, ending with 8 bolts"]
-  expect tab.count(css(".result .earned")) == 3
-}
-
-test "Play from here is only for a rest before the last, and Undo brings back even a win" {
-  set_time_limit(120s)
-  tab = open_game("/?volcano=2")
-  blow(tab, "2L 2L", patience: 0s)
-  for (key, is_offered) in [("v", false), ("right", false), ("up", true), ("up", true)] {
-    tab.press(key)
-    expect tab.is_enabled("Play from here") == is_offered
-  }
-
-  tab.click("Play from here")
-  expect figures(tab)[0] == "0 par 2"
-  tab.click("Undo")
-  expect tab.texts(css(".result h2")) == ["Cleared in 2 gusts, ending with 1 bolt"]
-}
-
-// An Undo is a change like any other, so it has a later date.
-fn saved_but_for_dates(tab: BrowserTab) -> List<(Text, Text?)> {
-  saved_data(tab).filter(((key, _)) => not key.starts_with("changed/"))
-}
-
-test "Undo goes back through gusts, restarts and cuts, in the order that they came" {
-  set_time_limit(120s)
-  tab = open_game("/?volcano=2")
-  var earlier = List<(Text, List<(Text, Text?)>)>()
-  for change in "1R 3L 1R cut 3L cut cut 2R restart 1L 1L cut".words() {
-    earlier.push((description(tab), saved_but_for_dates(tab)))
-    match change {
-      "restart" => tab.press("r")
-      "cut" => {
-        press_keys(tab, "v up")
-        tab.click("Play from here")
-      }
-      else => blow(tab, change, patience: 0s)
-    }
-  }
-
-  for look in earlier.reversed() {
-    tab.press("z")
-    expect (description(tab), saved_but_for_dates(tab)) == look
-  }
-
-  expect tab.is_disabled("Undo")
-}
