@@ -2,14 +2,15 @@
 // A game has no limit on its length. This one is longer than an undo history would remember.
 import assert from "node:assert/strict";
 import { inChromium } from "./support/chromium.mjs";
-import { click } from "./support/in_page.mjs";
+import { click, figures } from "./support/in_page.mjs";
 
 const gusts = 1500;
 
-const look = () =>
-  document.querySelector(".figures").textContent + document.querySelector("canvas").ariaLabel;
+const description = () => document.querySelector("canvas").ariaLabel;
 
 await inChromium(async tab => {
+  const look = async () => [...(await tab.run(figures)), await tab.run(description)];
+
   async function clickMany(label, count) {
     await tab.run(`async (label, count) => {
       for (let i = 0; i < count; i++) await (${click})(label);
@@ -18,15 +19,15 @@ await inChromium(async tab => {
 
   await tab.resize(400, 560);
   await tab.visit("/?volcano=1");
-  const start = await tab.run(look);
-  await tab.run(click, "Mute");
+  const start = await look();
+  await tab.press("Mute");
   await clickMany("Blow layer 4 left", gusts);
   await tab.drawFrames();
-  const left = await tab.run(look);
-  assert.ok(left.startsWith(`Gusts${gusts} par`), left);
+  const left = await look();
+  assert.equal(left[0], `${gusts} par 1`);
   await tab.visit("/?volcano=1");
-  assert.equal(await tab.run(look), left);
+  assert.deepEqual(await look(), left);
   await clickMany("Undo", gusts);
   await tab.drawFrames();
-  assert.equal(await tab.run(look), start);
+  assert.deepEqual(await look(), start);
 });

@@ -3,9 +3,7 @@
 // way, the player has to find the game that's kept, at rest and in silence.
 import assert from "node:assert/strict";
 import { eventually, inChromium } from "./support/chromium.mjs";
-import { addMeters, click, fillStorage, listen } from "./support/in_page.mjs";
-
-const figures = () => [...document.querySelectorAll(".figures dd")].map(dd => dd.textContent);
+import { addMeters, click, countWarnings, figures, fillStorage, listen } from "./support/in_page.mjs";
 
 await inChromium(async tab => {
   async function goBackToFrozenPage() {
@@ -65,15 +63,14 @@ await inChromium(async tab => {
   assert.deepEqual(await tab.run(figures), ["0 par 2", "±11", "0 goal 8"], "It's past its start.");
 
   // A frozen page hears nothing of what's saved meanwhile, and still has to give way to it.
-  const isWarning = () => document.body.textContent.includes("couldn't be saved");
   await tab.visit("/?volcano=2");
   await tab.run(fillStorage);
   await tab.run(click, "Blow layer 1 left");
-  await eventually("the gust is said to be unsaved", () => tab.run(isWarning));
+  await eventually("the gust is said to be unsaved", () => tab.run(countWarnings));
   await tab.run(() => localStorage.removeItem("filler"));
   await leaveFor("/?volcano=2&again");
   for (const label of ["Blow layer 3 left", "Restart"]) await tab.run(click, label);
   await goBackToFrozenPage();
   assert.equal((await tab.run(figures))[0], "0 par 2", "An older game outlives a Restart.");
-  assert.equal(await tab.run(isWarning), false, "It still warns of the older game.");
+  assert.equal(await tab.run(countWarnings), 0, "It still warns of the older game.");
 });

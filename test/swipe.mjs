@@ -2,9 +2,7 @@
 // A swipe is timed by when the finger was lifted, even if a busy page hears of that much later.
 import assert from "node:assert/strict";
 import { eventually, inChromium } from "./support/chromium.mjs";
-
-const gusts = () => parseInt(document.querySelector(".figures dd").textContent);
-const caption = () => document.querySelector(".caption").textContent;
+import { figures } from "./support/in_page.mjs";
 
 // Where the top layer is, and the width of a cell.
 function measure() {
@@ -24,9 +22,10 @@ for (const [seconds, expected] of [[0.1, 1], [0.31, 3]]) {
 
     await touch("touchStart", 0, { x: x + pitch, y });
     await touch("touchMove", 0.05, { x: x + 4 * pitch, y });
-    await eventually("the drag is long", async () => (await tab.run(caption)).startsWith("3 gusts."));
+    await tab.waitForWords("3 gusts. Let go");
     await touch("touchEnd", seconds);
-    await eventually("the layer is blown", () => tab.run(gusts));
-    assert.equal(await tab.run(gusts), expected, `Lifted after ${seconds} s.`);
+    const gusts = async () => parseInt((await tab.run(figures))[0]);
+    await eventually("the layer is blown", gusts);
+    assert.equal(await gusts(), expected, `Lifted after ${seconds} s.`);
   });
 }

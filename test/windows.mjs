@@ -4,8 +4,8 @@
 import assert from "node:assert/strict";
 import { inChromium } from "./support/chromium.mjs";
 
-// This runs in the page, and scrolls only the window, as a person would.
-function findFaults() {
+// What can't be scrolled to. This runs in the page, and scrolls only the window, as a person would.
+function findUnreachable() {
   const page = document.documentElement;
   const faults = [];
   if (page.clientWidth >= 300 && page.scrollWidth > page.clientWidth) {
@@ -42,7 +42,7 @@ await inChromium(async tab => {
     for (const width of [400, 200, 700, 299, 1280, 300, 699, 314, 280, 315, 639, 640]) {
       for (const height of [256, 340, 800, 519, 520]) {
         await tab.resize(width, height);
-        for (const fault of await tab.run(findFaults)) {
+        for (const fault of await tab.run(findUnreachable)) {
           faults.push(`volcano ${volcano} at ${width} by ${height}: ${fault}`);
         }
       }

@@ -6,6 +6,7 @@ import { createServer } from "node:http";
 import { tmpdir } from "node:os";
 import { delimiter, extname, join } from "node:path";
 import { setTimeout as sleep } from "node:timers/promises";
+import { click, shows } from "./in_page.mjs";
 
 const types = { ".html": "text/html", ".js": "text/javascript", ".css": "text/css" };
 const patience = 60_000;
@@ -97,6 +98,18 @@ async function openTab(sendToBrowser, origin) {
     return result.value;
   }
 
+  const runBeforeEachPage = action =>
+    send("Page.addScriptToEvaluateOnNewDocument", { source: `(${action})()` });
+
+  async function press(...labels) {
+    for (const label of labels) await run(click, label);
+  }
+
+  async function waitForWords(words) {
+    await drawFrames();
+    await eventually(`the page says "${words}"`, () => run(shows, words));
+  }
+
   async function drawFrames() {
     for (let frame = 0; frame < 4; frame++) await run(() => new Promise(requestAnimationFrame));
   }
@@ -113,5 +126,7 @@ async function openTab(sendToBrowser, origin) {
     await drawFrames();
   }
 
-  return { sendToBrowser, send, run, drawFrames, visit, resize };
+  return {
+    sendToBrowser, send, run, runBeforeEachPage, press, waitForWords, drawFrames, visit, resize,
+  };
 }

@@ -40,12 +40,20 @@ export function click(label) {
   buttons.find(button => (button.ariaLabel ?? button.textContent.trim()) === label).click();
 }
 
-// What scrolls, is cut off or is covered. The board reaches to its arrows, and half a cell above and
-// below them.
-export function findFaults() {
+export const shows = words => document.body.textContent.includes(words);
+
+// Gusts, Charge and Chain, such as ["1 par 2", "±7", "3 goal 8"].
+export const figures = () => [...document.querySelectorAll(".figures dd")].map(dd => dd.textContent);
+
+// How many times the page says that something is unsaved.
+export const countWarnings = () => document.body.innerText.split("couldn't be saved").length - 1;
+
+// What scrolls, is cut off or is covered, in a window that should fit it all. The board reaches to
+// its arrows, and half a cell above and below them.
+export function findMisfits() {
   const page = document.documentElement;
-  const faults = [];
-  if (page.scrollWidth > innerWidth || page.scrollHeight > innerHeight) faults.push("it scrolls");
+  const misfits = [];
+  if (page.scrollWidth > innerWidth || page.scrollHeight > innerHeight) misfits.push("it scrolls");
 
   const arrows = [...document.querySelectorAll(".arrow")].map(it => it.getBoundingClientRect());
   const board = {
@@ -60,16 +68,16 @@ export function findFaults() {
   for (const element of document.querySelectorAll(others)) {
     const name = element.ariaLabel ?? element.textContent;
     parts.push({ name, box: element.getBoundingClientRect() });
-    if (element.scrollWidth > element.clientWidth) faults.push(`${name} spills`);
+    if (element.scrollWidth > element.clientWidth) misfits.push(`${name} spills`);
   }
 
   parts.forEach(({ name, box }, at) => {
     const isInside = box.left >= 0 && box.top >= 0 && box.right <= innerWidth && box.bottom <= innerHeight;
-    if (!isInside) faults.push(`${name} is cut off`);
+    if (!isInside) misfits.push(`${name} is cut off`);
     for (const other of parts.slice(0, at)) {
       const across = Math.min(box.right, other.box.right) - Math.max(box.left, other.box.left);
       const down = Math.min(box.bottom, other.box.bottom) - Math.max(box.top, other.box.top);
-      if (across > 0.1 && down > 0.1) faults.push(`${name} covers ${other.name}`);
+      if (across > 0.1 && down > 0.1) misfits.push(`${name} covers ${other.name}`);
     }
   });
 
@@ -77,10 +85,10 @@ export function findFaults() {
   for (const button of document.querySelectorAll("footer button:enabled")) {
     const { x, y, width, height } = button.getBoundingClientRect();
     const topmost = document.elementFromPoint(x + width / 2, y + height / 2);
-    if (!button.contains(topmost)) faults.push(`${button.textContent} can't be pressed`);
+    if (!button.contains(topmost)) misfits.push(`${button.textContent} can't be pressed`);
   }
 
-  return faults;
+  return misfits;
 }
 
 // Grows a key of its own until no more fits.
