@@ -1,7 +1,7 @@
 #!/usr/bin/env node
 // The page keeps scenery that it has painted once. Whatever happens to the browser, the picture has
 // to end up the same as one that was painted afresh for that game and that window.
-import { eventually, inChromium } from "./support/chromium.mjs";
+import { eventually, runScenarios } from "./support/chromium.mjs";
 
 const picture = tab => tab.run(() => document.querySelector("canvas").toDataURL());
 
@@ -31,29 +31,25 @@ async function resizeAndReturn(tab, ...size) {
   await tab.resize(...usualWindow);
 }
 
-const upsets = {
-  "a reset": tab => resetGraphics(tab),
-  "two resets": tab => resetGraphics(tab).then(tab.drawFrames).then(() => resetGraphics(tab)),
-  "a reset in the background": tab => resetGraphics(tab, crash => whileHidden(tab, crash)),
-  "a resize during a reset": tab =>
-    resetGraphics(tab, crash => crash().then(() => resizeAndReturn(tab, 720, 540, 2))),
-  "another size": tab => resizeAndReturn(tab, 720, 540, 2),
-  "another pixel ratio": tab => resizeAndReturn(tab, 400, 560, 1),
+const survives = upset => async tab => {
+  // With reduced motion, every frame is the same.
+  const features = [{ name: "prefers-reduced-motion", value: "reduce" }];
+  await tab.send("Emulation.setEmulatedMedia", { features });
+  await tab.resize(...usualWindow);
+  await tab.visit("/?volcano=6");
+  const fresh = await picture(tab);
+  await upset(tab);
+  await tab.drawFrames();
+  await eventually("the picture is back", async () => (await picture(tab)) === fresh);
 };
 
-for (const [name, upset] of Object.entries(upsets)) {
-  await inChromium(async tab => {
-    // With reduced motion, every frame is the same.
-    const features = [{ name: "prefers-reduced-motion", value: "reduce" }];
-    await tab.send("Emulation.setEmulatedMedia", { features });
-    await tab.resize(...usualWindow);
-    await tab.visit("/?volcano=6");
-    const fresh = await picture(tab);
-    await upset(tab);
-    await tab.drawFrames();
-    await eventually(`the picture is back after ${name}`, async () => (await picture(tab)) === fresh);
-  }).catch(error => {
-    console.error(`${name}: ${error.message}`);
-    process.exitCode = 1;
-  });
-}
+await runScenarios({
+  "a reset": survives(tab => resetGraphics(tab)),
+  "two resets": survives(tab =>
+    resetGraphics(tab).then(tab.drawFrames).then(() => resetGraphics(tab))),
+  "a reset in the background": survives(tab => resetGraphics(tab, crash => whileHidden(tab, crash))),
+  "a resize during a reset": survives(tab =>
+    resetGraphics(tab, crash => crash().then(() => resizeAndReturn(tab, 720, 540, 2)))),
+  "another size": survives(tab => resizeAndReturn(tab, 720, 540, 2)),
+  "another pixel ratio": survives(tab => resizeAndReturn(tab, 400, 560, 1)),
+});

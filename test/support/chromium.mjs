@@ -46,6 +46,16 @@ export async function inChromium(steps) {
   }
 }
 
+// Runs each scenario in a browser of its own, and names those that fail.
+export async function runScenarios(scenarios) {
+  for (const [name, steps] of Object.entries(scenarios)) {
+    await inChromium(steps).catch(error => {
+      console.error(`${name}: ${error.message}`);
+      process.exitCode = 1;
+    });
+  }
+}
+
 function serveSite(request, response) {
   const { pathname } = new URL(request.url, "http://localhost");
   const file = join(process.env.SITE, pathname === "/" ? "index.html" : pathname);
