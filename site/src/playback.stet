@@ -2,17 +2,19 @@
 // plays it out a bolt at a time, with its sound.
 import browser
 import ./picture/timetable { Playhead, long_ago }
+import ./rules/lightning { Turn }
 import ./session
 import ./sound
 
 // A long drag blows its gusts at once, and they're shown one after another. This many are waiting.
 var turns_waiting: Size = 0
-pub live turns_begun = session.game.turns[..session.game.turns.size - @turns_waiting]
+pub live turns_begun = Size(session.game.turns.size - @turns_waiting)
+live turn_shown: Turn? = session.game.turns[..@turns_begun].last()
 
 // Seconds since the gust that's being shown.
 var elapsed = long_ago
 
-pub live playhead = Playhead { turn: @turns_begun.last(), elapsed: @elapsed }
+pub live playhead = Playhead { turn: @turn_shown, elapsed: @elapsed }
 
 // How many cells the layer had been dragged beyond where that gust found it.
 pub var head_start = 0.0

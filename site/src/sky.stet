@@ -49,7 +49,7 @@ fn paint_frame(pen: Pen, scenery: Scenery) {
 
   frame = Scene {
     layout: viewport.layout,
-    turns: playback.turns_begun,
+    turns: session.game.turns[..playback.turns_begun],
     plume: shown.plume,
     playhead: playback.playhead,
     head_start: playback.head_start,

@@ -98,6 +98,7 @@ pub live has_refused_link = tell_of_refusal.running
 action tell_of_refusal() {
   restart if running
 
-  (here, own_game) = (@place, session.game)
-  await until session.game != own_game or watching.is_open or @place != here
+  // Every change to a game changes its length, which is cheap to compare after each event.
+  (here, gusts) = (@place, session.game.turns.size)
+  await until session.game.turns.size != gusts or watching.is_open or @place != here
 }
